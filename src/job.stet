@@ -1,0 +1,75 @@
+// What there is to do: the layout of the press, the inks and the sizes wanted.
+
+// One thing that a station does to a shirt.
+pub type Step = print(color: Text) | dry | cool
+
+pub type Station = load | work(Step) | empty | unload
+
+pub type CoolingStops = Int where 0 <= it <= 100
+pub type Quantity = Int where 1 <= it <= 1_000_000_000
+
+// A layer of ink, which is printed, dried, and then cooled for some stops.
+pub data Ink { color: Text, cooling_stops: CoolingStops }
+
+pub data OrderLine { size_name: Text, wanted: Quantity }
+
+// A job that its press can do.
+pub type Job {
+  pub readonly stations: List<Station>,
+  pub readonly recipe: List<Step>,  // what each shirt needs, in order
+  pub readonly order: List<OrderLine>,
+}
+  claim is_loop(@stations)
+  claim every step in @recipe { @stations.has(:work(step)) }
+
+pub type Unworkable = bad_ends | no_inks | no_sizes | no_station(Step)
+
+pub fn Job.new(take stations: List<Station>, inks: [Ink], take order: List<OrderLine>) -> Job {
+  if not is_loop(stations) { fail Unworkable.bad_ends }
+  if inks.is_empty() { fail Unworkable.no_inks }
+  if order.is_empty() { fail Unworkable.no_sizes }
+
+  recipe = recipe_for(inks)
+  for step in recipe {
+    if not stations.has(:work(step)) { fail Unworkable.no_station(step) }
+  }
+
+  Job { stations, recipe, order }
+}
+
+// Whether shirts go on at the first station, come off at the last, and do neither anywhere else.
+fn is_loop(stations: [Station]) -> Bool {
+  stations.size >= 2 and every at in 0..stations.size {
+    (stations[at] is :load) == (at == 0) and (stations[at] is :unload) == (at == stations.size - 1)
+  }
+}
+
+fn recipe_for(inks: [Ink]) -> List<Step> {
+  var recipe = List<Step>()
+  for ink in inks {
+    recipe.push(:print(ink.color))
+    recipe.push(:dry)
+    recipe.grow_by(ink.cooling_stops, :cool)
+  }
+
+  recipe
+}
+
+pub fn Step.label(self) -> Text {
+  match self {
+    :print(color) => "print {color}"
+    :dry => "dry"
+    :cool => "cool"
+  }
+}
+
+pub Unworkable is Shown {
+  fn text(self) -> Text {
+    match self {
+      :bad_ends => "the first station, and no other, has to load, and the last has to unload"
+      :no_inks => "there are no inks"
+      :no_sizes => "there are no sizes"
+      :no_station(step) => "the inks need a line `station {step.label()}`"
+    }
+  }
+}

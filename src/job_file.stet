@@ -1,0 +1,71 @@
+// Reads a job from the text of a job file. README.md describes the format.
+import ./job { CoolingStops, Ink, Job, OrderLine, Quantity, Station }
+
+pub data BadLine { number: Int, mistake: Mistake }
+
+pub table Mistake   | message: Str {
+  unknown_line      | "expected a line that starts with station, ink or size"
+  bad_station       | "a station is one of load, print COLOR, dry, cool, empty and unload"
+  bad_ink           | "expected `ink COLOR cool STOPS`, with 0 to 100 stops"
+  bad_size          | "expected `size NAME COUNT`, with a count from 1 to 1,000,000,000"
+  repeated_size     | "this size is already in the order"
+  control_character | "the line has a control character in it"
+}
+
+pub BadLine is Shown {
+  fn text(self) -> Text { "line {@number}: {@mistake.message}" }
+}
+
+// The lines that have been read so far.
+type Draft { stations: List<Station> = [], inks: List<Ink> = [], order: List<OrderLine> = [] }
+
+pub fn parse(text: Str) -> Job {
+  var draft = Draft {}
+  for index, line in text.trim_prefix("\u{feff}").lines() {
+    (content, _comment) = line.cut('#')
+    draft.add(content.words().list()) catch mistake { fail BadLine { number: index + 1, mistake } }
+  }
+
+  Job.new(draft.stations, draft.inks, draft.order)
+}
+
+fn Draft.add(edit self, words: [Str]) {
+  // Colors and sizes are printed as they're written.
+  if words.any(word => word.char_list().any(char => char.is_unsafe_to_print())) {
+    fail Mistake.control_character
+  }
+
+  match words {
+    [] => {}
+    ["station", ..] => @stations.push(parse_station(words[1..]) else fail Mistake.bad_station)
+    ["ink", ..] => @inks.push(parse_ink(words[1..]) else fail Mistake.bad_ink)
+    ["size", ..] => {
+      line = parse_size(words[1..]) else fail Mistake.bad_size
+      if @order.any(other => other.size_name == line.size_name) { fail Mistake.repeated_size }
+      @order.push(line)
+    }
+    else => fail Mistake.unknown_line
+  }
+}
+
+fn parse_station(words: [Str]) -> Station? {
+  match words {
+    ["load"] => :load
+    ["print", color] => :work(:print(color))
+    ["dry"] => :work(:dry)
+    ["cool"] => :work(:cool)
+    ["empty"] => :empty
+    ["unload"] => :unload
+    else => none
+  }
+}
+
+fn parse_ink(words: [Str]) -> Ink? {
+  [color, "cool", stops] = words else return none
+  Ink { color, cooling_stops: try CoolingStops.of(try stops.to_int()) }
+}
+
+fn parse_size(words: [Str]) -> OrderLine? {
+  [size_name, count] = words else return none
+  OrderLine { size_name, wanted: try Quantity.of(try count.to_int()) }
+}

@@ -1,0 +1,52 @@
+import ./job { Unworkable }
+
+const press = "station load\nstation print red\nstation dry\nstation cool\nstation unload\n"
+
+test "a job is read past comments, blank lines, CR LF and a byte-order mark" {
+  parsed = parse("\u{feff}{press}\n# twice\r\nink red cool 2 # thick\r\n\tink red cool 0\nsize M 7")
+  expect parsed.stations == [:load, :work(:print("red")), :work(:dry), :work(:cool), :unload]
+  expect parsed.recipe == [:print("red"), :dry, :cool, :cool, :print("red"), :dry]
+  expect parsed.order == [OrderLine { size_name: "M", wanted: 7 }]
+}
+
+fn mistake_in(line: Str) -> Mistake? {
+  _ = parse("{press}ink red cool 1\nsize M 1\n{line}") catch BadLine(bad) {
+    expect bad.number == 8
+    return bad.mistake
+  }
+
+  none
+}
+
+test mistake_in {
+  "size L 1000000000" => none
+  "ink red cool 100"  => none
+  "color red"         => :unknown_line
+  "station print"     => :bad_station
+  "station dry twice" => :bad_station
+  "ink red"           => :bad_ink
+  "ink red cool -1"   => :bad_ink
+  "ink red cool 101"  => :bad_ink
+  "size L 0"          => :bad_size
+  "size L 1000000001" => :bad_size
+  "size L many"       => :bad_size
+  "size M 2"          => :repeated_size
+  "size \u{1b}[2J 1"  => :control_character
+}
+
+test "a job that the press can't do is refused" {
+  order = "ink red cool 1\nsize M 1\n"
+  expect parse("") fails Unworkable.bad_ends
+  expect parse("station empty\n{press}{order}") fails Unworkable.bad_ends
+  expect parse("{press}station empty\n{order}") fails Unworkable.bad_ends
+  expect parse("{press}{press}{order}") fails Unworkable.bad_ends
+  expect parse("{press}size M 1") fails Unworkable.no_inks
+  expect parse("{press}ink red cool 1") fails Unworkable.no_sizes
+  expect parse("{press}{order}ink blue cool 1") fails Unworkable.no_station(:print("blue"))
+  expect parse(press.replace("dry", "empty") + order) fails Unworkable.no_station(:dry)
+  expect parse(press.replace("cool", "empty") + order) fails Unworkable.no_station(:cool)
+}
+
+test "inks that need no cooling need no cooling station" {
+  expect parse(press.replace("cool", "empty") + "ink red cool 0\nsize M 1") succeeds
+}
