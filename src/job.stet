@@ -25,6 +25,8 @@ pub type Job {
 pub type Unworkable = bad_ends | no_inks | no_sizes | no_station(Step)
 
 pub fn Job.new(take stations: List<Station>, inks: [Ink], take order: List<OrderLine>) -> Job {
+  claim if succeeds { result.recipe == layers(inks) }
+
   if not is_loop(stations) { fail Unworkable.bad_ends }
   if inks.is_empty() { fail Unworkable.no_inks }
   if order.is_empty() { fail Unworkable.no_sizes }
@@ -44,9 +46,20 @@ fn is_loop(stations: [Station]) -> Bool {
   }
 }
 
+// Each ink once and in order, followed by its drying and all of its cooling.
+spec fn layers(inks: [Ink]) -> [Step] {
+  inks.flat_map(
+    ink => [Step.print(ink.color), Step.dry] + range_list(0, ink.cooling_stops).map(_ => Step.cool)
+  )
+}
+
 fn recipe_for(inks: [Ink]) -> List<Step> {
+  claim result == layers(inks)
+
   var recipe = List<Step>()
-  for ink in inks {
+  for at, ink in inks {
+    invariant recipe == layers(inks[..at])
+
     recipe.push(:print(ink.color))
     recipe.push(:dry)
     recipe.grow_by(ink.cooling_stops, :cool)

@@ -4,10 +4,11 @@ import io
 import system
 import ./job { Job }
 import ./job_file
+import ./report
 
 // Drives an order through a rotating screen printing press.
 type Command =
-  | plan(job: cli.File)  // show what each shirt needs
+  | plan(job: cli.File)  // show how many laps each shirt needs
 
 Command is cli.Cli
 
@@ -20,7 +21,7 @@ fn main() -> u8 {
     return io.report(exit_bad_input, "carousel: {system.unquoted_line("{e}")}")
   }
 
-  for step in loaded.recipe { Console.print(step.label()) }
+  Console.print(report.plan(loaded))
   0
 }
 

@@ -14,10 +14,15 @@ fn refusal(message: Str) -> CommandResult {
   CommandResult { exit_code: 2, stderr: "carousel: {message}\n" }
 }
 
-test "plan shows what each shirt needs" with scenarios {
+test "plan shows the laps, and the work in each" with scenarios {
   with_carousel(() => {
-    expect run_command("plan team.job").stdout
-      == "print white\ndry\ncool\nprint red\ndry\nprint black\ndry\ncool\n"
+    expect run_command("plan team.job").stdout == """
+      Each shirt needs 3 laps.
+        lap 1: print white at 2, dry at 3, cool at 4, print red at 5
+        lap 2: dry at 3, print black at 6
+        lap 3: dry at 3, cool at 4
+
+      """
   })
 }
 

@@ -21,7 +21,7 @@ expect_text() {
 job=$(dirname "$0")/../jobs/team-shirts.job
 
 expect_exit 0 "$PROGRAM" plan "$job"
-expect_text out 'print white'
+expect_text out 'Each shirt needs 3 laps.'
 
 expect_exit 2 "$PROGRAM" plan missing.job
 expect_text err 'no such file or folder'
