@@ -1,0 +1,138 @@
+// Keeps track of the shirts on the wheel, and decides what each station does to them.
+import ./job { Job, Step }
+
+// What a station is told to do. A line is a position in the job's order, and so stands for a size.
+pub type Action = load(line: Size) | work(Step) | unload
+
+pub type Cause = fault
+
+pub data Loss { shirt: Int, line: Size, cycle: Int, station: Size, cause: Cause }
+
+// Shirts are numbered from 1 as they're loaded.
+pub data Shirt { number: Int, line: Size, received: List<Step> = [] }
+
+// A spoiled shirt has been counted as a loss, and is only waiting to be unloaded.
+pub type Pallet = bare | sound(Shirt) | spoiled
+
+pub type Wheel {
+  pub readonly job: Job,
+  pub readonly pallets: List<Pallet>,  // by the station that each is at
+  pub readonly cycle: Int = 1,         // one more than the number of turns
+  pub readonly loaded: Int = 0,
+  pub readonly good: List<Int>,  // by line
+  pub readonly losses: List<Loss> = [],
+}
+  claim @pallets.size == @job.stations.size and @good.size == @job.order.size
+
+  // No shirt has had a step twice, out of order, or without the one before it.
+  claim every pallet in @pallets {
+    if pallet is :sound(shirt) {
+      shirt.line < @good.size and shirt.received.is_prefix_of(@job.recipe)
+    }
+  }
+
+  // No shirt goes missing.
+  claim @loaded == @good.sum() + @losses.size + @pallets.count(pallet => pallet is :sound(_))
+
+  // No size is overfilled, even if every shirt on the wheel comes out well.
+  claim every line in 0..@good.size {
+    @good[line] + in_progress(@pallets, line) <= @job.order[line].wanted
+  }
+
+fn in_progress(pallets: [Pallet], line: Int) -> Int {
+  pallets.count(pallet => pallet is :sound(shirt) and shirt.line == line)
+}
+
+pub fn Wheel.new(take job: Job) -> Wheel {
+  pallets = List.filled(job.stations.size, Pallet.bare)
+  good = List.filled(job.order.size, 0)
+  Wheel { job, pallets, good }
+}
+
+// Returns the first size that's short. A spoiled shirt makes its size short again, which is how it
+// gets replaced.
+fn Wheel.line_to_load(self) -> Size? {
+  for line, ordered in @job.order {
+    if @good[line] + in_progress(@pallets, line) < ordered.wanted { return line }
+  }
+
+  none
+}
+
+// Returns what the station should do to the pallet that's in front of it, if anything.
+pub fn Wheel.action_at(self, station: Size) -> Action? {
+  require station < @pallets.size
+
+  match (@job.stations[station], @pallets[station]) {
+    (:load, :bare) => :load(try @line_to_load())
+    (:work(step), :sound(shirt)) if @job.recipe.get(shirt.received.size) == step => :work(step)
+    (:unload, :sound(shirt)) if shirt.received.size == @job.recipe.size => :unload
+    (:unload, :spoiled) => :unload
+    else => none
+  }
+}
+
+// Records that the station has carried out its action, with a fault if it has one.
+pub fn Wheel.record(edit self, station: Size, action: Action, fault: Cause?) {
+  require station < @pallets.size and @action_at(station) == action
+
+  // A shirt only counts as good if it's unloaded without a fault, and has had exactly its recipe.
+  claim every line in 0..@good.size {
+    @good[line]
+      == (old @good)[line]
+        + if (old @pallets)[station] is :sound(shirt)
+            and shirt.line == line
+            and shirt.received == @job.recipe
+            and action is :unload
+            and fault is none {
+              1
+            } else {
+              0
+            }
+  }
+
+  // A shirt that's involved in a fault is never sound afterward.
+  claim if fault is not none { @pallets[station] is not :sound(_) }
+
+  match action {
+    :load(line) => {
+      @loaded += 1
+      @pallets[station] = :sound(Shirt { number: @loaded, line })
+    }
+    :work(step) => if edit @pallets[station] is :sound(shirt) { shirt.received.push(step) }
+    :unload => {}
+  }
+
+  if fault is some(cause) { @spoil(station, cause) }
+  if action is :unload {
+    if @pallets[station] is :sound(shirt) { @good[shirt.line] += 1 }
+    @pallets[station] = :bare
+  }
+}
+
+// Writes off the shirt at the station, if there's a sound one.
+fn Wheel.spoil(edit self, station: Size, cause: Cause) {
+  require station < @pallets.size
+
+  :sound(shirt) = @pallets[station] else return
+  @losses.push(Loss { shirt: shirt.number, line: shirt.line, cycle: @cycle, station, cause })
+  @pallets[station] = :spoiled
+}
+
+// Moves each pallet on to the next station.
+pub fn Wheel.turn(edit self) {
+  last = @pallets.remove(@pallets.size - 1)
+  @pallets.insert(0, last)
+  @cycle += 1
+}
+
+pub fn Wheel.is_filled(self) -> Bool {
+  every line in 0..@good.size { @good[line] == @job.order[line].wanted }
+}
+
+// Whether the wheel is empty and nothing is left to load.
+pub fn Wheel.is_finished(self) -> Bool {
+  claim result == (@pallets.all(pallet => pallet is :bare) and @is_filled())
+
+  @pallets.all(pallet => pallet is :bare) and @line_to_load() is none
+}

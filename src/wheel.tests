@@ -1,0 +1,60 @@
+import ./job_file
+
+// A press on which a shirt needs two laps, for the second stop of its cooling.
+fn small_wheel(sizes: Str) -> Wheel {
+  press = "station load\nstation print red\nstation dry\nstation cool\nstation unload"
+  Wheel.new(job_file.parse("{press}\nink red cool 2\n{sizes}"))
+}
+
+// Runs one cycle, and returns what the stations did.
+fn Wheel.run_cycle(edit self, faulty_station: Int? = none) -> List<Action> {
+  var actions = List<Action>()
+  for station in 0..@pallets.size {
+    action = @action_at(station) else continue
+    @record(station, action, if faulty_station == station { :fault } else { none })
+    actions.push(action)
+  }
+
+  @turn()
+  actions
+}
+
+fn Wheel.run_to_end(edit self) -> List<Action> {
+  var actions = List<Action>()
+  while not @is_finished() { actions.append(@run_cycle()) }
+  actions
+}
+
+test "a shirt rides past the stations that it has no use for" {
+  var wheel = small_wheel("size M 1")
+  expect wheel.run_to_end()
+    == [:load(0), :work(:print("red")), :work(:dry), :work(:cool), :work(:cool), :unload]
+  expect wheel.good == [1] and wheel.cycle == 11
+}
+
+test "sizes are loaded in order, onto bare pallets only" {
+  var wheel = small_wheel("size S 4\nsize M 3")
+  loads = wheel.run_to_end().filter(action => action is :load(_))
+  expect loads == [:load(0), :load(0), :load(0), :load(0), :load(1), :load(1), :load(1)]
+  expect wheel.good == [4, 3] and wheel.losses.is_empty()
+}
+
+test "a fault at any station loses the shirt, and another of its size is loaded" {
+  (cycle, station) = each((1, 0), (2, 1), (3, 2), (4, 3), (10, 4))
+  var wheel = small_wheel("size S 1\nsize M 1")
+  for _ in 1..cycle { _ = wheel.run_cycle() }
+  _ = wheel.run_cycle(faulty_station: station)
+  _ = wheel.run_to_end()
+  expect wheel.losses == [Loss { shirt: 1, line: 0, cycle, station, cause: :fault }]
+  expect wheel.good == [1, 1] and wheel.loaded == 3
+}
+
+test "a spoiled shirt gets no more work, and a fault as it comes off doesn't count it twice" {
+  var wheel = small_wheel("size M 1")
+  _ = wheel.run_cycle(faulty_station: 0)
+  expect wheel.run_cycle() == [:load(0)]
+  expect wheel.run_cycle() == [:work(:print("red"))]
+  expect wheel.run_cycle() == [:work(:dry)]
+  expect wheel.run_cycle(faulty_station: 4) == [:work(:cool), :unload]
+  expect wheel.losses.size == 1
+}
