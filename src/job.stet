@@ -13,18 +13,31 @@ pub data Ink { color: Text, cooling_stops: CoolingStops }
 
 pub data OrderLine { size_name: Text, wanted: Quantity }
 
+pub type Seconds = Int where 0 <= it
+
+// How long the press may stand still.
+pub data Limits {
+  jam: Seconds = 300,  // waiting for a station to clear, before the press halts
+}
+
 // A job that its press can do.
 pub type Job {
   pub readonly stations: List<Station>,
   pub readonly recipe: List<Step>,  // what each shirt needs, in order
   pub readonly order: List<OrderLine>,
+  pub readonly limits: Limits,
 }
   claim is_loop(@stations)
   claim every step in @recipe { @stations.has(:work(step)) }
 
 pub type Unworkable = bad_ends | no_inks | no_sizes | no_station(Step)
 
-pub fn Job.new(take stations: List<Station>, inks: [Ink], take order: List<OrderLine>) -> Job {
+pub fn Job.new(
+  take stations: List<Station>,
+  inks: [Ink],
+  take order: List<OrderLine>,
+  limits: Limits,
+) -> Job {
   claim if succeeds { result.recipe == layers(inks) }
 
   if not is_loop(stations) { fail Unworkable.bad_ends }
@@ -36,7 +49,7 @@ pub fn Job.new(take stations: List<Station>, inks: [Ink], take order: List<Order
     if not stations.has(:work(step)) { fail Unworkable.no_station(step) }
   }
 
-  Job { stations, recipe, order }
+  Job { stations, recipe, order, limits }
 }
 
 // Whether shirts go on at the first station, come off at the last, and do neither anywhere else.

@@ -1,13 +1,14 @@
 // Reads a job from the text of a job file. README.md describes the format.
-import ./job { CoolingStops, Ink, Job, OrderLine, Quantity, Station }
+import ./job { CoolingStops, Ink, Job, Limits, OrderLine, Quantity, Seconds, Station }
 
 pub data BadLine { number: Int, mistake: Mistake }
 
 pub table Mistake   | message: Str {
-  unknown_line      | "expected a line that starts with station, ink or size"
+  unknown_line      | "expected a line that starts with station, ink, size or limit"
   bad_station       | "a station is one of load, print COLOR, dry, cool, empty and unload"
   bad_ink           | "expected `ink COLOR cool STOPS`, with 0 to 100 stops"
   bad_size          | "expected `size NAME COUNT`, with a count from 1 to 1,000,000,000"
+  bad_limit         | "expected `limit jam SECONDS`"
   repeated_size     | "this size is already in the order"
   control_character | "the line has a control character in it"
 }
@@ -17,7 +18,12 @@ pub BadLine is Shown {
 }
 
 // The lines that have been read so far.
-type Draft { stations: List<Station> = [], inks: List<Ink> = [], order: List<OrderLine> = [] }
+type Draft {
+  stations: List<Station> = [],
+  inks: List<Ink> = [],
+  order: List<OrderLine> = [],
+  limits: Limits = Limits {},
+}
 
 pub fn parse(text: Str) -> Job {
   var draft = Draft {}
@@ -26,7 +32,7 @@ pub fn parse(text: Str) -> Job {
     draft.add(content.words().list()) catch mistake { fail BadLine { number: index + 1, mistake } }
   }
 
-  Job.new(draft.stations, draft.inks, draft.order)
+  Job.new(draft.stations, draft.inks, draft.order, draft.limits)
 }
 
 fn Draft.add(edit self, words: [Str]) {
@@ -44,6 +50,8 @@ fn Draft.add(edit self, words: [Str]) {
       if @order.any(other => other.size_name == line.size_name) { fail Mistake.repeated_size }
       @order.push(line)
     }
+    ["limit", "jam", seconds] => @limits.jam = parse_limit(seconds)
+    ["limit", ..] => fail Mistake.bad_limit
     else => fail Mistake.unknown_line
   }
 }
@@ -63,6 +71,10 @@ fn parse_station(words: [Str]) -> Station? {
 fn parse_ink(words: [Str]) -> Ink? {
   [color, "cool", stops] = words else return none
   Ink { color, cooling_stops: try CoolingStops.of(try stops.to_int()) }
+}
+
+fn parse_limit(word: Str) -> Seconds {
+  Seconds.of(word.to_int() else fail Mistake.bad_limit) else fail Mistake.bad_limit
 }
 
 fn parse_size(words: [Str]) -> OrderLine? {

@@ -30,6 +30,9 @@ test mistake_in {
   "size L 0"          => :bad_size
   "size L 1000000001" => :bad_size
   "size L many"       => :bad_size
+  "limit jam 0"       => none
+  "limit jam -1"      => :bad_limit
+  "limit fun 5"       => :bad_limit
   "size M 2"          => :repeated_size
   "size \u{1b}[2J 1"  => :control_character
 }

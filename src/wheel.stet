@@ -4,7 +4,7 @@ import ./job { Job, Step }
 // What a station is told to do. A line is a position in the job's order, and so stands for a size.
 pub type Action = load(line: Size) | work(Step) | unload
 
-pub type Cause = fault
+pub type Cause = fault | no_answer | abandoned
 
 pub data Loss { shirt: Int, line: Size, cycle: Int, station: Size, cause: Cause }
 
@@ -74,7 +74,8 @@ pub fn Wheel.action_at(self, station: Size) -> Action? {
 
 // Records that the station has carried out its action, with a fault if it has one.
 pub fn Wheel.record(edit self, station: Size, action: Action, fault: Cause?) {
-  require station < @pallets.size and @action_at(station) == action
+  require station < @pallets.size
+  proved require @action_at(station) == action
 
   // A shirt only counts as good if it's unloaded without a fault, and has had exactly its recipe.
   claim every line in 0..@good.size {
@@ -89,6 +90,10 @@ pub fn Wheel.record(edit self, station: Size, action: Action, fault: Cause?) {
             } else {
               0
             }
+  }
+
+  claim every other in 0..@pallets.size {
+    other == station or @pallets[other] == (old @pallets)[other]
   }
 
   // A shirt that's involved in a fault is never sound afterward.
@@ -117,6 +122,13 @@ fn Wheel.spoil(edit self, station: Size, cause: Cause) {
   :sound(shirt) = @pallets[station] else return
   @losses.push(Loss { shirt: shirt.number, line: shirt.line, cycle: @cycle, station, cause })
   @pallets[station] = :spoiled
+}
+
+// Writes off every shirt that's still on the wheel.
+pub fn Wheel.abandon(edit self) {
+  claim @pallets.all(pallet => pallet is not :sound(_))
+
+  for station in 0..@pallets.size { @spoil(station, :abandoned) }
 }
 
 // Moves each pallet on to the next station.

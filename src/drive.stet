@@ -1,0 +1,93 @@
+// The controller, which fires the stations together and turns the wheel when all are clear.
+import tasks
+import ./press { Press }
+import ./wheel { Action, Cause, Wheel }
+
+// Why the press can't go on.
+pub type Halt = jammed(station: Size) | silent_station(station: Size) | wheel_failed
+
+pub type Ending = filled | halted(Halt)
+
+// Runs the press until the wheel is finished or the press halts.
+pub fn drive(edit wheel: Wheel) -> Ending {
+  claim never uses Press.turn except [turn_if_clear]
+
+  // Whatever happens, each shirt that was loaded ends up good or lost.
+  claim wheel.loaded == wheel.good.sum() + wheel.losses.size
+  claim if result is :filled { wheel.is_filled() }
+
+  run_cycles(edit wheel) catch halt {
+    wheel.abandon()
+    return :halted(halt)
+  }
+
+  :filled
+}
+
+fn run_cycles(edit wheel: Wheel) {
+  claim if succeeds { wheel.is_finished() }
+
+  loop {
+    fire_stations(edit wheel)
+    if wheel.is_finished() { return }
+    turn_when_clear(edit wheel)
+  }
+}
+
+// Fires all the stations that have work at once, and waits for every one of them.
+fn fire_stations(edit wheel: Wheel) {
+  cycle = wheel.cycle
+  actions = List.filled_by(wheel.pallets.size, station => wheel.action_at(station))
+  faults = tasks.map_index(actions.size, station => { fire(cycle, station, try actions[station]) })
+
+  // The loader comes first, since a loss at another station could change which size is next.
+  for station, planned in actions {
+    invariant wheel.job == (old wheel).job
+      and wheel.pallets[station..] == (old wheel).pallets[station..]
+
+    if planned is some(action) { wheel.record(station, action, faults[station]) }
+  }
+
+  // The command may yet be carried out, even after the station has said that it's clear.
+  if faults.find(:no_answer) is some(station) { fail Halt.silent_station(station) }
+}
+
+// A station is never fired again for want of an answer, since that could print a layer twice.
+fn fire(cycle: Int, station: Size, action: Action) -> Cause? {
+  match Press.fire(cycle, station, action) {
+    :done => none
+    :fault => :fault
+    :timed_out | :canceled | :malformed | :cut_short(_) => :no_answer
+  }
+}
+
+fn turn_when_clear(edit wheel: Wheel) {
+  var jammed_seconds = 0
+  while turn_if_clear(wheel) is :blocked(station) {
+    if jammed_seconds >= wheel.job.limits.jam { fail Halt.jammed(station) }
+    if Press.stand() is not :stood { fail Halt.wheel_failed }
+    jammed_seconds += 1
+  }
+
+  wheel.turn()
+}
+
+type Attempt = turned | blocked(station: Size)
+
+// Asks the stations that weren't fired too, since something may have fallen into one.
+fn turn_if_clear(wheel: Wheel) -> Attempt {
+  // Every station has just confirmed that it's clear, and none has been fired since.
+  claim before Press.turn() {
+    every station in 0..wheel.job.stations.size { last Press.is_clear(_, station) returned true }
+  }
+
+  claim never uses Press.fire
+  claim Press.turn.calls.size <= 1
+
+  for station in 0..wheel.pallets.size {
+    if not Press.is_clear(wheel.cycle, station) { return :blocked(station) }
+  }
+
+  if Press.turn() is not :turned { fail Halt.wheel_failed }
+  :turned
+}

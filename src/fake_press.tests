@@ -1,0 +1,106 @@
+// A press that keeps its own record of what happens to each garment, and fails the test if the
+// controller does anything unsafe. It knows nothing of the controller's bookkeeping.
+import tasks
+import ./job { Station, Step }
+import ./press { Press }
+import ./wheel { Action }
+
+pub data Garment { line: Int, marks: List<Step> = [], is_damaged: Bool = false }
+
+// What goes wrong at a station in a cycle. A jam lasts for some seconds of standing.
+pub type Trouble = fault | jam(seconds: u8)
+
+pub data Machine {
+  stations: List<Station>,
+  troubles: Map<(Int, Int), Trouble>,   // by cycle and station
+  garments: Map<Int, Garment> = Map(),  // by pallet
+  unloaded: List<Garment> = [],
+  turns: Int = 0,
+  seconds_stood: Int = 0,  // since a station last fired or the wheel turned
+  working: Set<Int> = Set(),
+  most_working: Int = 0,
+  confirmed: Set<Int> = Set(),
+}
+
+pub shared port Floor = Machine { begin, end, sense, rotate, tick, snapshot }
+
+fn Machine.pallet_at(self, station: Int) -> Int { (station - @turns).floor_mod(@stations.size) }
+
+fn Machine.begin(edit self, cycle: Int, station: Int) {
+  expect cycle == @turns + 1 and not @working.has(station)
+  @working.add(station)
+  @most_working = max(@most_working, @working.size)
+  @confirmed = Set()
+  @seconds_stood = 0
+}
+
+// Returns whether there was a fault.
+fn Machine.end(edit self, station: Int, action: Action) -> Bool {
+  @working.swap_remove(station)
+  pallet = @pallet_at(station)
+  if action is :load(line) {
+    expect @stations[station] is :load and not @garments.has(pallet)
+    @garments[pallet] = Garment { line }
+  }
+
+  is_fault = @troubles.get((@turns + 1, station)) is some(:fault)
+  edit garment = @garments.get(pallet) else panic("a station fired on a bare pallet")
+  if is_fault { garment.is_damaged = true }
+  match action {
+    :load(_) => {}
+    :work(step) => {
+      expect @stations[station] == :work(step)
+      garment.marks.push(step)
+    }
+    :unload => {
+      expect @stations[station] is :unload
+      @unloaded.push(@garments.swap_remove(pallet) else panic("it was just found"))
+    }
+  }
+
+  is_fault
+}
+
+fn Machine.sense(edit self, station: Int) -> Bool {
+  trouble = @troubles.get((@turns + 1, station))
+  if trouble is some(:jam(seconds)) and @seconds_stood < seconds { return false }
+  if @working.has(station) { return false }
+  @confirmed.add(station)
+  true
+}
+
+fn Machine.rotate(edit self) {
+  expect @working.is_empty() and @confirmed.size == @stations.size
+  @confirmed = Set()
+  @seconds_stood = 0
+  @turns += 1
+}
+
+fn Machine.tick(edit self) {
+  @confirmed = Set()
+  @seconds_stood += 1
+}
+
+fn Machine.snapshot(self) -> Machine { self }
+
+pub data FakePress {}
+
+pub FakePress is Press {
+  fn fire(self, cycle: Int, station: Size, action: Action) -> Press.fire {
+    Floor.begin(cycle, station)
+    _ = tasks.sleep(1s * (1 + (cycle + station) % 3))  // so that they end in different orders
+    if Floor.end(station, action) { :fault } else { :done }
+  }
+
+  fn is_clear(self, _cycle: Int, station: Size) -> Bool { Floor.sense(station) }
+
+  fn turn(self) -> Press.turn {
+    Floor.rotate()
+    :turned
+  }
+
+  fn stand(self) -> Press.stand {
+    Floor.tick()
+    :stood
+  }
+}
