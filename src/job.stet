@@ -89,6 +89,15 @@ pub fn Step.label(self) -> Text {
   }
 }
 
+pub fn Station.label(self) -> Text {
+  match self {
+    :load => "load"
+    :work(step) => step.label()
+    :empty => "empty"
+    :unload => "unload"
+  }
+}
+
 pub Unworkable is Shown {
   fn text(self) -> Text {
     match self {

@@ -2,27 +2,59 @@
 import cli
 import io
 import system
+import ./drive { Ending }
 import ./job { Job }
 import ./job_file
+import ./press { Press }
 import ./report
+import ./simulator { Simulator, Speed }
+import ./wheel { Wheel }
 
 // Drives an order through a rotating screen printing press.
 type Command =
-  | plan(job: cli.File)  // show how many laps each shirt needs
+  | plan(job: cli.File)             // show how many laps each shirt needs
+  | run(job: cli.File, RunOptions)  // print the order on a simulated press
+
+data RunOptions {
+  speed: Speed = 100,  // how many times as fast as a real press to run
+}
 
 Command is cli.Cli
+RunOptions is cli.Cli
+
+// Nothing in the program can turn the wheel without first asking every station.
+claim never uses Press.turn except [drive.turn_if_clear]
 
 const exit_bad_input: u8 = 2
 
+table exit_code(ending: Ending) -> u8 {
+  :filled    => 0
+  :halted(_) => 3
+}
+
 fn main() -> u8 {
   command = cli.read<Command>("carousel") catch e { return cli.report(e) }
-  :plan(file) = command
-  loaded = read_job(file.path()) catch e {
-    return io.report(exit_bad_input, "carousel: {system.unquoted_line("{e}")}")
+  match command {
+    :plan(file) => plan(read_job(file.path()) catch e { return refuse("{e}") })
+    :run(file, options) => run(read_job(file.path()) catch e { return refuse("{e}") }, options)
   }
-
-  Console.print(report.plan(loaded))
-  0
 }
 
 fn read_job(path: Path) -> Job { job_file.parse(io.read_text(path)) }
+
+fn refuse(message: Str) -> u8 {
+  io.report(exit_bad_input, "carousel: {system.unquoted_line(message)}")
+}
+
+fn plan(job: Job) -> u8 {
+  Console.print(report.plan(job))
+  0
+}
+
+fn run(job: Job, options: RunOptions) -> u8 {
+  Console.print(report.laps_line(job))
+  var wheel = Wheel.new(job)
+  ending = with Press = (Simulator { speed: options.speed }) { drive.drive(edit wheel) }
+  Console.print(report.summary(wheel, ending))
+  exit_code(ending)
+}

@@ -1,4 +1,5 @@
 // These tests run the real main on a simulated machine.
+import sim
 import server/scenarios { CommandResult, run_command, write_file }
 
 const team_shirts: [u8] = embed "../jobs/team-shirts.job"
@@ -8,6 +9,11 @@ fn with_carousel(scene: fn()) {
     write_file("team.job", team_shirts)
     scene()
   })
+}
+
+fn one_lap_job(rest: Str) -> Text {
+  press = "station load\nstation print red\nstation dry\nstation cool\nstation unload"
+  "{press}\nink red cool 1\n{rest}"
 }
 
 fn refusal(message: Str) -> CommandResult {
@@ -23,6 +29,38 @@ test "plan shows the laps, and the work in each" with scenarios {
         lap 3: dry at 3, cool at 4
 
       """
+  })
+}
+
+test "run fills the order, and reports the shirts by size" with scenarios {
+  with_carousel(() => {
+    expect run_command("run team.job") == CommandResult {
+      stdout: """
+        Each shirt needs 3 laps.
+        Order filled after 51 cycles.
+
+        size   wanted  good  lost  short
+        S           3     3     0      0
+        M           5     5     0      0
+        L           4     4     0      0
+        total      12    12     0      0
+
+        No shirts were lost.
+
+        """,
+    }
+  })
+}
+
+test "a cycle takes as long as its slowest station, and not all of them together" with scenarios {
+  with_carousel(() => {
+    sim.set_max_delay(0ms)
+    write_file("small.job", one_lap_job("size M 3"))
+    started = Clock.monotonic()
+    expect run_command("run small.job --speed 1").exit_code == 0
+
+    // The cycles take 4, 4, 6, 6, 6, 5 and 2 s, and there are six turns of 1 s between them.
+    expect (Clock.monotonic() - started).seconds() == 39
   })
 }
 

@@ -23,5 +23,8 @@ job=$(dirname "$0")/../jobs/team-shirts.job
 expect_exit 0 "$PROGRAM" plan "$job"
 expect_text out 'Each shirt needs 3 laps.'
 
+expect_exit 0 "$PROGRAM" run "$job" --speed 1000
+expect_text out 'Order filled after 51 cycles.'
+
 expect_exit 2 "$PROGRAM" plan missing.job
 expect_text err 'no such file or folder'
