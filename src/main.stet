@@ -5,9 +5,10 @@ import system
 import ./drive { Ending }
 import ./job { Job }
 import ./job_file
+import ./mishaps { Fault, Jam, Mishaps, Percent }
 import ./press { Press }
 import ./report
-import ./simulator { Simulator, Speed }
+import ./simulator { Simulator, Speed, Standstill, Stopwatch }
 import ./wheel { Wheel }
 
 // Drives an order through a rotating screen printing press.
@@ -16,11 +17,18 @@ type Command =
   | run(job: cli.File, RunOptions)  // print the order on a simulated press
 
 data RunOptions {
-  speed: Speed = 100,  // how many times as fast as a real press to run
+  speed: Speed = 100,          // how many times as fast as a real press to run
+  faults: List<Fault>,         // spoil the shirt that this station works on in this cycle
+  jams: List<Jam>,             // keep this station from clearing for a while
+  fault_percent: Percent = 0,  // the chance of a fault each time that a station fires
+  seed: Int = 1,               // chooses those faults
 }
 
 Command is cli.Cli
-RunOptions is cli.Cli
+
+RunOptions is cli.Cli {
+  faults as "--fault CYCLE:STATION", jams as "--jam CYCLE:STATION:SECONDS"
+}
 
 // Nothing in the program can turn the wheel without first asking every station.
 claim never uses Press.turn except [drive.turn_if_clear]
@@ -52,9 +60,23 @@ fn plan(job: Job) -> u8 {
 }
 
 fn run(job: Job, options: RunOptions) -> u8 {
+  mishaps = Mishaps {
+    faults: options.faults,
+    jams: options.jams,
+    fault_percent: options.fault_percent,
+    seed: options.seed,
+  }
+
+  if not mishaps.fit(job.stations.size) {
+    return refuse("--fault and --jam need a station from 1 to {job.stations.size}")
+  }
+
   Console.print(report.laps_line(job))
   var wheel = Wheel.new(job)
-  ending = with Press = (Simulator { speed: options.speed }) { drive.drive(edit wheel) }
+  ending = with Standstill = (Stopwatch {}) {
+    with Press = (Simulator { speed: options.speed, mishaps }) { drive.drive(edit wheel) }
+  }
+
   Console.print(report.summary(wheel, ending))
   exit_code(ending)
 }

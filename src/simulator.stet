@@ -1,5 +1,6 @@
 // A simulated press, whose stations take as long as a real one's, divided by a speed.
 import tasks
+import ./mishaps { Mishaps }
 import ./press { Press }
 import ./wheel { Action }
 
@@ -15,23 +16,38 @@ table work_time(action: Action) -> Duration {
   :unload          => 2s
 }
 
-pub data Simulator { speed: Speed }
+// Counts the seconds that the press has stood since anything last moved. Jams are timed by it.
+pub type Stopwatch { pub seconds: Int = 0 }
+
+pub shared port Standstill = Stopwatch { reset, tick, elapsed }
+
+fn Stopwatch.reset(edit self) { @seconds = 0 }
+fn Stopwatch.tick(edit self) { @seconds += 1 }
+fn Stopwatch.elapsed(self) -> Int { @seconds }
+
+pub data Simulator { speed: Speed, mishaps: Mishaps }
 
 // Returns false if the wait was interrupted.
 fn Simulator.spend(self, time: Duration) -> Bool { tasks.sleep(time / @speed) is :woke }
 
 pub Simulator is Press {
-  fn fire(self, _cycle: Int, _station: Size, action: Action) -> Press.fire {
-    if @spend(work_time(action)) { :done } else { :timed_out }
+  fn fire(self, cycle: Int, station: Size, action: Action) -> Press.fire {
+    Standstill.reset()
+    if not @spend(work_time(action)) { return :timed_out }
+    if @mishaps.is_fault(cycle, station) { :fault } else { :done }
   }
 
-  fn is_clear(self, _cycle: Int, _station: Size) -> Bool { true }
+  fn is_clear(self, cycle: Int, station: Size) -> Bool {
+    not @mishaps.is_jammed(cycle, station, Standstill.elapsed())
+  }
 
   fn turn(self) -> Press.turn {
+    Standstill.reset()
     if @spend(turn_time) { :turned } else { :timed_out }
   }
 
   fn stand(self) -> Press.stand {
+    Standstill.tick()
     if @spend(1s) { :stood } else { :timed_out }
   }
 }
