@@ -1,12 +1,17 @@
 // The controller, which fires the stations together and turns the wheel when all are clear.
 import tasks
+import ./panel { Panel }
 import ./press { Press }
 import ./wheel { Action, Cause, Wheel }
 
 // Why the press can't go on.
-pub type Halt = jammed(station: Size) | silent_station(station: Size) | wheel_failed
+pub type Halt = jammed(station: Size) | silent_station(station: Size) | wheel_failed | by_operator
 
-pub type Ending = filled | halted(Halt)
+pub type Ending = filled | stopped | halted(Halt)
+
+spec fn was_stop_ordered() -> Bool {
+  any Panel.orders(_) returned orders { orders.is_stopped }
+}
 
 // Runs the press until the wheel is finished or the press halts.
 pub fn drive(edit wheel: Wheel) -> Ending {
@@ -16,26 +21,48 @@ pub fn drive(edit wheel: Wheel) -> Ending {
   claim wheel.loaded == wheel.good.sum() + wheel.losses.size
   claim if result is :filled { wheel.is_filled() }
 
+  // A normal stop loads nothing new, and doesn't end while a shirt is on the wheel.
+  claim before Press.fire(_, _, action) {
+    if action is :load(_) { not was_stop_ordered() }
+  }
+
+  claim if result is not :halted(_) {
+    wheel.pallets.all(pallet => pallet is :bare) and Wheel.abandon never called
+  }
+
   run_cycles(edit wheel) catch halt {
     wheel.abandon()
     return :halted(halt)
   }
 
-  :filled
+  if wheel.is_filled() { :filled } else { :stopped }
 }
 
 fn run_cycles(edit wheel: Wheel) {
   claim if succeeds { wheel.is_finished() }
 
   loop {
+    invariant wheel.is_stopping or not was_stop_ordered()
+
+    obey_panel(edit wheel)
     fire_stations(edit wheel)
     if wheel.is_finished() { return }
     turn_when_clear(edit wheel)
   }
 }
 
+fn obey_panel(edit wheel: Wheel) {
+  orders = Panel.orders(wheel.cycle)
+  if orders.is_halted { fail Halt.by_operator }
+  if orders.is_stopped { wheel.stop() }
+}
+
 // Fires all the stations that have work at once, and waits for every one of them.
 fn fire_stations(edit wheel: Wheel) {
+  claim before Press.fire(_, station, action) {
+    station < (old wheel).pallets.size and (old wheel).action_at(station) == action
+  }
+
   cycle = wheel.cycle
   actions = List.filled_by(wheel.pallets.size, station => wheel.action_at(station))
   faults = tasks.map_index(actions.size, station => { fire(cycle, station, try actions[station]) })
@@ -62,8 +89,14 @@ fn fire(cycle: Int, station: Size, action: Action) -> Cause? {
 }
 
 fn turn_when_clear(edit wheel: Wheel) {
+  claim if succeeds and ((old wheel).is_stopping or was_stop_ordered()) { wheel.is_stopping }
+
   var jammed_seconds = 0
-  while turn_if_clear(wheel) is :blocked(station) {
+  loop {
+    invariant wheel.is_stopping or not ((old wheel).is_stopping or was_stop_ordered())
+
+    obey_panel(edit wheel)
+    :blocked(station) = turn_if_clear(wheel) else break
     if jammed_seconds >= wheel.job.limits.jam { fail Halt.jammed(station) }
     if Press.stand() is not :stood { fail Halt.wheel_failed }
     jammed_seconds += 1

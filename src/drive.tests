@@ -1,6 +1,9 @@
 import ./fake_press { FakePress, Floor, Machine, Trouble }
 import ./job { Job }
 import ./job_file
+import ./panel { Controls }
+
+with Panel = Controls.new(none)
 
 data Run { ending: Ending, wheel: Wheel, machine: Machine }
 
@@ -81,4 +84,10 @@ test "a wheel that won't turn halts the press" {
       expect Press.fire.calls.size == 1 and wheel.losses.size == 1
     }
   }
+}
+
+test "a normal stop loads nothing new, even for a loss, and finishes the rest" {
+  done = with Panel = Controls.new(4) { run(small_job("size M 9"), [((4, 1), :fault)]) }
+  expect done.ending == :stopped and done.wheel.loaded == 3 and done.wheel.good == [2]
+  expect done.machine.garments.is_empty()
 }

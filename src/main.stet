@@ -1,14 +1,18 @@
 // The carousel command, which drives an order through a rotating screen printing press.
 import cli
 import io
+import sockets
 import system
+import tasks
 import ./drive { Ending }
 import ./job { Job }
 import ./job_file
-import ./mishaps { Fault, Jam, Mishaps, Percent }
+import ./mishaps { Cycle, Fault, Jam, Mishaps, Percent }
+import ./operator
+import ./panel { Controls, Panel }
 import ./press { Press }
 import ./report
-import ./simulator { Simulator, Speed, Standstill, Stopwatch }
+import ./simulator { Simulator, Speed }
 import ./wheel { Wheel }
 
 // Drives an order through a rotating screen printing press.
@@ -22,12 +26,13 @@ data RunOptions {
   jams: List<Jam>,             // keep this station from clearing for a while
   fault_percent: Percent = 0,  // the chance of a fault each time that a station fires
   seed: Int = 1,               // chooses those faults
+  stop: Cycle?,                // make a normal stop at the start of this cycle
 }
 
 Command is cli.Cli
 
 RunOptions is cli.Cli {
-  faults as "--fault CYCLE:STATION", jams as "--jam CYCLE:STATION:SECONDS"
+  faults as "--fault CYCLE:STATION", jams as "--jam CYCLE:STATION:SECONDS", stop as "--stop CYCLE"
 }
 
 // Nothing in the program can turn the wheel without first asking every station.
@@ -37,6 +42,7 @@ const exit_bad_input: u8 = 2
 
 table exit_code(ending: Ending) -> u8 {
   :filled    => 0
+  :stopped   => 1
   :halted(_) => 3
 }
 
@@ -71,12 +77,13 @@ fn run(job: Job, options: RunOptions) -> u8 {
     return refuse("--fault and --jam need a station from 1 to {job.stations.size}")
   }
 
-  Console.print(report.laps_line(job))
-  var wheel = Wheel.new(job)
-  ending = with Standstill = (Stopwatch {}) {
-    with Press = (Simulator { speed: options.speed, mishaps }) { drive.drive(edit wheel) }
+  with Press = Simulator { speed: options.speed, mishaps }, Panel = Controls.new(options.stop) {
+    sockets.receive_signals([:int, :term, :hup], signals => {
+      Console.print(report.laps_line(job))
+      var wheel = Wheel.new(job)
+      ending = tasks.cancel_when(() => drive.drive(edit wheel), () => operator.listen(signals))
+      Console.print(report.summary(wheel, ending))
+      exit_code(ending)
+    })
   }
-
-  Console.print(report.summary(wheel, ending))
-  exit_code(ending)
 }

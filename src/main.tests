@@ -1,6 +1,6 @@
 // These tests run the real main on a simulated machine.
 import sim
-import server/scenarios { CommandResult, run_command, write_file }
+import server/scenarios { CommandResult, HostProcess, run_command, start_command, wait, write_file }
 
 const team_shirts: [u8] = embed "../jobs/team-shirts.job"
 
@@ -130,5 +130,63 @@ test "a job that can't be used is refused with the reason" with scenarios {
     expect run_command("plan typo.job")
       == refusal("line 2: expected `size NAME COUNT`, with a count from 1 to 1,000,000,000")
     expect run_command("plan bare.job") == refusal("the inks need a line `station print red`")
+  })
+}
+
+test "a stop before anything is loaded, or after everything is, loses nothing" with scenarios {
+  with_carousel(() => {
+    write_file("small.job", one_lap_job("size M 2"))
+    early = run_command("run small.job --stop 1")
+    expect early.exit_code == 1 and early.stdout.contains("total       2     0     0      2")
+    expect run_command("run small.job --stop 3") == run_command("run small.job")
+  })
+}
+
+// Returns in the third cycle, while the third shirt is being loaded.
+fn start_long_order() -> HostProcess {
+  sim.set_max_delay(0ms)
+  write_file("long.job", one_lap_job("size M 9"))
+  process = start_command("run long.job --speed 1")
+  wait(12s)
+  process
+}
+
+test "typing stop, or a signal, finishes the shirts on the wheel" with scenarios {
+  with_carousel(() => {
+    process = start_long_order()
+    match each(0..4) {
+      0 => process.type_text("stop\n")
+      1 => process.signal(:int)
+      2 => process.signal(:term)
+      else => process.signal(:hup)
+    }
+
+    expect process.wait_for_exit(1m) == 1
+    expect process.stdout().contains("Stopped after 7 cycles.")
+    expect process.stdout().contains("total       9     3     0      6")
+  })
+}
+
+test "typing halt, or a second Ctrl-C, leaves the shirts on the wheel" with scenarios {
+  with_carousel(() => {
+    process = start_long_order()
+    if each(true, false) {
+      process.type_text("halt\n")
+    } else {
+      process.signal(:int)
+      wait(1s)
+      process.signal(:int)
+    }
+
+    expect process.wait_for_exit(1m) == 3
+    expect process.stdout().contains("Halted by the operator after 3 cycles.")
+    expect process.stdout().count("left on the wheel") == 3
+  })
+}
+
+test "other input gets a hint, and the next command still works" with scenarios {
+  with_carousel(() => {
+    done = run_command("run team.job", input: "faster\n\n{"x".repeat(500)}\n stop \n")
+    expect done.exit_code == 1 and done.stderr.count("type one of") == 2
   })
 }

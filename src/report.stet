@@ -28,6 +28,8 @@ pub fn summary(wheel: Wheel, ending: Ending) -> Text {
 fn describe_ending(job: Job, ending: Ending) -> Text {
   match ending {
     :filled => "Order filled"
+    :stopped => "Stopped"
+    :halted(:by_operator) => "Halted by the operator"
     :halted(:jammed(station)) => "Halted by a jam at station {station_name(job, station)}"
     :halted(:silent_station(station)) =>
       "Halted by no answer from station {station_name(job, station)}"

@@ -17,9 +17,11 @@ table work_time(action: Action) -> Duration {
 }
 
 // Counts the seconds that the press has stood since anything last moved. Jams are timed by it.
-pub type Stopwatch { pub seconds: Int = 0 }
+type Stopwatch { seconds: Int = 0 }
 
 pub shared port Standstill = Stopwatch { reset, tick, elapsed }
+
+default Standstill = Stopwatch {}
 
 fn Stopwatch.reset(edit self) { @seconds = 0 }
 fn Stopwatch.tick(edit self) { @seconds += 1 }

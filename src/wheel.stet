@@ -21,6 +21,7 @@ pub type Wheel {
   pub readonly loaded: Int = 0,
   pub readonly good: List<Int>,  // by line
   pub readonly losses: List<Loss> = [],
+  pub readonly is_stopping: Bool = false,
 }
   claim @pallets.size == @job.stations.size and @good.size == @job.order.size
 
@@ -63,8 +64,10 @@ fn Wheel.line_to_load(self) -> Size? {
 pub fn Wheel.action_at(self, station: Size) -> Action? {
   require station < @pallets.size
 
+  claim if @is_stopping { result is not some(:load(_)) }
+
   match (@job.stations[station], @pallets[station]) {
-    (:load, :bare) => :load(try @line_to_load())
+    (:load, :bare) if not @is_stopping => :load(try @line_to_load())
     (:work(step), :sound(shirt)) if @job.recipe.get(shirt.received.size) == step => :work(step)
     (:unload, :sound(shirt)) if shirt.received.size == @job.recipe.size => :unload
     (:unload, :spoiled) => :unload
@@ -124,6 +127,14 @@ fn Wheel.spoil(edit self, station: Size, cause: Cause) {
   @pallets[station] = :spoiled
 }
 
+// Begins a normal stop, which can't be called off.
+pub fn Wheel.stop(edit self) {
+  // Every station but the loader goes on just as it would have.
+  claim every station in 1..@pallets.size { @action_at(station) == (old self).action_at(station) }
+
+  @is_stopping = true
+}
+
 // Writes off every shirt that's still on the wheel.
 pub fn Wheel.abandon(edit self) {
   claim @pallets.all(pallet => pallet is not :sound(_))
@@ -144,7 +155,7 @@ pub fn Wheel.is_filled(self) -> Bool {
 
 // Whether the wheel is empty and nothing is left to load.
 pub fn Wheel.is_finished(self) -> Bool {
-  claim result == (@pallets.all(pallet => pallet is :bare) and @is_filled())
+  claim result == (@pallets.all(pallet => pallet is :bare) and (@is_stopping or @is_filled()))
 
-  @pallets.all(pallet => pallet is :bare) and @line_to_load() is none
+  @pallets.all(pallet => pallet is :bare) and (@is_stopping or @line_to_load() is none)
 }

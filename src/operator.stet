@@ -1,0 +1,54 @@
+// Listens to the operator while the press runs, on standard input and by signals.
+import io
+import sockets
+import tasks
+import ./panel { Button, Panel }
+
+const max_line_bytes = 200  // A longer line is skipped, as it can't be a button's name.
+
+// Runs until it's canceled.
+pub fn listen(signals: sockets.SignalQueue) {
+  _ = tasks.all(listen_to_input, () => listen_to_signals(signals))
+}
+
+fn listen_to_input() {
+  // Input from a file never waits, so the stations are given a turn after each line.
+  while tasks.yield_now() {
+    line = io.read_stdin_line(max_line_bytes) catch e {
+      if e.reason is :too_large {
+        explain_buttons()
+        continue
+      }
+
+      if not tasks.is_canceled() {
+        io.print_error("carousel: can't read any more commands: {e}")
+      }
+
+      none
+    }
+
+    word = (line else break).trim().utf8_lossy()
+    if Button.from_name(word) is some(button) {
+      push(button)
+    } else if not word.is_empty() {
+      explain_buttons()
+    }
+  }
+}
+
+fn listen_to_signals(signals: sockets.SignalQueue) {
+  var was_interrupted = false
+  while signals.next() is some(signal) {
+    push(if signal is :int and was_interrupted { :halt } else { :stop })
+    if signal is :int { was_interrupted = true }
+  }
+}
+
+fn push(button: Button) {
+  Panel.push(button)
+  io.print_error("carousel: {button.notice}")
+}
+
+fn explain_buttons() {
+  io.print_error("carousel: type one of {Button.all.map(button => button.name).join(", ")}")
+}
