@@ -98,11 +98,16 @@ fn turn_when_clear(edit wheel: Wheel) {
     obey_panel(edit wheel)
     :blocked(station) = turn_if_clear(wheel) else break
     if jammed_seconds >= wheel.job.limits.jam { fail Halt.jammed(station) }
-    if Press.stand() is not :stood { fail Halt.wheel_failed }
+    stand(edit wheel)
     jammed_seconds += 1
   }
 
   wheel.turn()
+}
+
+fn stand(edit wheel: Wheel) {
+  if Press.stand() is not :stood { fail Halt.wheel_failed }
+  wheel.stand()
 }
 
 type Attempt = turned | blocked(station: Size)

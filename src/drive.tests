@@ -91,3 +91,9 @@ test "a normal stop loads nothing new, even for a loss, and finishes the rest" {
   expect done.ending == :stopped and done.wheel.loaded == 3 and done.wheel.good == [2]
   expect done.machine.garments.is_empty()
 }
+
+test "a shirt that's spoiled while the wheel waits for a jam is replaced" {
+  done = run(small_job("size M 1\nlimit heat 9"), [((3, 4), :jam(10))])
+  expect done.ending == :filled and done.wheel.loaded == 2
+  expect done.wheel.losses.map(loss => loss.cause) == [:scorched]
+}

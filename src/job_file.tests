@@ -53,3 +53,10 @@ test "a job that the press can't do is refused" {
 test "inks that need no cooling need no cooling station" {
   expect parse(press.replace("cool", "empty") + "ink red cool 0\nsize M 1") succeeds
 }
+
+test "limits have defaults, and the last line for each one counts" {
+  job = "{press}ink red cool 1\nsize M 1\n"
+  expect parse(job).limits == Limits { wet: 120, heat: 30, jam: 300 }
+  expect parse("{job}limit wet 9\nlimit wet 1\nlimit heat 2\nlimit jam 3").limits
+    == Limits { wet: 1, heat: 2, jam: 3 }
+}

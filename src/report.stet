@@ -69,9 +69,11 @@ fn loss_table(wheel: Wheel) -> Text {
 }
 
 table describe_cause(cause: Cause) -> Str {
-  :fault     => "station fault"
-  :no_answer => "no answer from the station"
-  :abandoned => "left on the wheel"
+  :fault        => "station fault"
+  :no_answer    => "no answer from the station"
+  :skinned_over => "wet ink skinned over"
+  :scorched     => "scorched under the heater"
+  :abandoned    => "left on the wheel"
 }
 
 fn station_name(job: Job, station: Size) -> Text {

@@ -4,20 +4,26 @@ import ./job { Job, Step }
 // What a station is told to do. A line is a position in the job's order, and so stands for a size.
 pub type Action = load(line: Size) | work(Step) | unload
 
-pub type Cause = fault | no_answer | abandoned
+pub type Cause = fault | no_answer | skinned_over | scorched | abandoned
 
 pub data Loss { shirt: Int, line: Size, cycle: Int, station: Size, cause: Cause }
 
 // Shirts are numbered from 1 as they're loaded.
-pub data Shirt { number: Int, line: Size, received: List<Step> = [] }
+pub data Shirt {
+  number: Int,
+  line: Size,
+  received: List<Step> = [],
+  wet_seconds: Int = 0,  // how long it has stood still with its latest layer wet
+}
 
 // A spoiled shirt has been counted as a loss, and is only waiting to be unloaded.
 pub type Pallet = bare | sound(Shirt) | spoiled
 
 pub type Wheel {
   pub readonly job: Job,
-  pub readonly pallets: List<Pallet>,  // by the station that each is at
-  pub readonly cycle: Int = 1,         // one more than the number of turns
+  pub readonly pallets: List<Pallet>,   // by the station that each is at
+  pub readonly cycle: Int = 1,          // one more than the number of turns
+  pub readonly seconds_stood: Int = 0,  // in this cycle
   pub readonly loaded: Int = 0,
   pub readonly good: List<Int>,  // by line
   pub readonly losses: List<Loss> = [],
@@ -107,7 +113,10 @@ pub fn Wheel.record(edit self, station: Size, action: Action, fault: Cause?) {
       @loaded += 1
       @pallets[station] = :sound(Shirt { number: @loaded, line })
     }
-    :work(step) => if edit @pallets[station] is :sound(shirt) { shirt.received.push(step) }
+    :work(step) => if edit @pallets[station] is :sound(shirt) {
+      shirt.received.push(step)
+      shirt.wet_seconds = 0
+    }
     :unload => {}
   }
 
@@ -125,6 +134,30 @@ fn Wheel.spoil(edit self, station: Size, cause: Cause) {
   :sound(shirt) = @pallets[station] else return
   @losses.push(Loss { shirt: shirt.number, line: shirt.line, cycle: @cycle, station, cause })
   @pallets[station] = :spoiled
+}
+
+// Records that the press has stood still for another second, for a pause or a jam.
+pub fn Wheel.stand(edit self) {
+  @seconds_stood += 1
+  for station in 0..@pallets.size {
+    if edit @pallets[station] is :sound(shirt) and shirt.received.last() is some(:print(_)) {
+      shirt.wet_seconds += 1
+    }
+
+    if @damage_at(station) is some(cause) { @spoil(station, cause) }
+  }
+}
+
+// A heater stays hot while the press stands, whether or not it was fired.
+fn Wheel.damage_at(self, station: Size) -> Cause? {
+  require station < @pallets.size
+
+  :sound(shirt) = @pallets[station] else return none
+  if @job.stations[station] is :work(:dry) and @seconds_stood > @job.limits.heat {
+    return :scorched
+  }
+
+  if shirt.wet_seconds > @job.limits.wet { :skinned_over } else { none }
 }
 
 // Begins a normal stop, which can't be called off.
@@ -147,6 +180,7 @@ pub fn Wheel.turn(edit self) {
   last = @pallets.remove(@pallets.size - 1)
   @pallets.insert(0, last)
   @cycle += 1
+  @seconds_stood = 0
 }
 
 pub fn Wheel.is_filled(self) -> Bool {

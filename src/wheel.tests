@@ -58,3 +58,40 @@ test "a spoiled shirt gets no more work, and a fault as it comes off doesn't cou
   expect wheel.run_cycle(faulty_station: 4) == [:work(:cool), :unload]
   expect wheel.losses.size == 1
 }
+
+// Stands for that long, and returns all the losses so far.
+fn Wheel.stand_for(edit self, seconds: Int) -> List<(Int, Cause)> {
+  for _ in 0..seconds { @stand() }
+  @losses.map(loss => (loss.shirt, loss.cause))
+}
+
+test "standing spoils just the wet shirts and the heated ones, each once it's past its limit" {
+  var wheel = small_wheel("size M 9\nlimit heat 5\nlimit wet 8")
+  for _ in 0..4 { _ = wheel.run_cycle() }
+
+  // Shirt 4 has just been printed, 3 is under the heater, 2 is cooling and 1 is at the unloader.
+  wheel.record(1, :work(:print("red")), none)
+  expect wheel.stand_for(5) == []
+  expect wheel.stand_for(1) == [(3, :scorched)]
+  expect wheel.stand_for(2) == [(3, :scorched)]
+  expect wheel.stand_for(1) == [(3, :scorched), (4, :skinned_over)]
+  expect wheel.stand_for(1000).size == 2
+}
+
+test "wet time adds up across cycles, and heat doesn't" {
+  var wheel = small_wheel("size M 2\nlimit heat 5\nlimit wet 8")
+  for _ in 0..2 { _ = wheel.run_cycle() }
+  wheel.record(1, :work(:print("red")), none)
+  expect wheel.stand_for(5) == []
+  _ = wheel.run_cycle()
+  expect wheel.stand_for(3) == []
+  expect wheel.stand_for(1) == [(2, :skinned_over)]
+}
+
+test "each layer has its own wet time" {
+  var wheel = small_wheel("ink red cool 0\nsize M 1\nlimit wet 8")
+  while not wheel.is_finished() {
+    _ = wheel.run_cycle()
+    expect wheel.stand_for(8) == []
+  }
+}
