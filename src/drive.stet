@@ -10,7 +10,11 @@ pub type Halt = jammed(station: Size) | silent_station(station: Size) | wheel_fa
 pub type Ending = filled | stopped | halted(Halt)
 
 spec fn was_stop_ordered() -> Bool {
-  any Panel.orders(_) returned orders { orders.is_stopped }
+  any Panel.orders(_, _) returned orders { orders.is_stopped }
+}
+
+spec fn may_move() -> Bool {
+  last Panel.orders(_, _) returned orders and not orders.is_paused and not orders.is_halted
 }
 
 // Runs the press until the wheel is finished or the press halts.
@@ -20,6 +24,10 @@ pub fn drive(edit wheel: Wheel) -> Ending {
   // Whatever happens, each shirt that was loaded ends up good or lost.
   claim wheel.loaded == wheel.good.sum() + wheel.losses.size
   claim if result is :filled { wheel.is_filled() }
+
+  // Nothing starts to move while the press is paused or halted.
+  claim before Press.fire(_, _, _) { may_move() }
+  claim before Press.turn() { may_move() }
 
   // A normal stop loads nothing new, and doesn't end while a shirt is on the wheel.
   claim before Press.fire(_, _, action) {
@@ -51,10 +59,20 @@ fn run_cycles(edit wheel: Wheel) {
   }
 }
 
+// Returns once the operator lets the press move.
 fn obey_panel(edit wheel: Wheel) {
-  orders = Panel.orders(wheel.cycle)
-  if orders.is_halted { fail Halt.by_operator }
-  if orders.is_stopped { wheel.stop() }
+  claim if succeeds { may_move() }
+  claim if succeeds and ((old wheel).is_stopping or was_stop_ordered()) { wheel.is_stopping }
+
+  loop {
+    invariant wheel.is_stopping or not ((old wheel).is_stopping or was_stop_ordered())
+
+    orders = Panel.orders(wheel.cycle, wheel.seconds_stood)
+    if orders.is_halted { fail Halt.by_operator }
+    if orders.is_stopped { wheel.stop() }
+    if not orders.is_paused { return }
+    stand(edit wheel)
+  }
 }
 
 // Fires all the stations that have work at once, and waits for every one of them.

@@ -1,9 +1,11 @@
+import sim
+import tasks
 import ./fake_press { FakePress, Floor, Machine, Trouble }
 import ./job { Job }
 import ./job_file
 import ./panel { Controls }
 
-with Panel = Controls.new(none)
+with Panel = Controls.new()
 
 data Run { ending: Ending, wheel: Wheel, machine: Machine }
 
@@ -96,4 +98,19 @@ test "a shirt that's spoiled while the wheel waits for a jam is replaced" {
   done = run(small_job("size M 1\nlimit heat 9"), [((3, 4), :jam(10))])
   expect done.ending == :filled and done.wheel.loaded == 2
   expect done.wheel.losses.map(loss => loss.cause) == [:scorched]
+}
+
+test "a jam that clears during a pause doesn't turn the wheel, or count toward its limit" {
+  sim.set_max_delay(0ms)
+  (done, _) = tasks.all(
+    () => run(small_job("size M 1\nlimit jam 5"), [((1, 0), :jam(50))]),
+    () => {
+      _ = tasks.sleep(4500ms)
+      Panel.push(:pause)
+      _ = tasks.sleep(100s)
+      Panel.push(:resume)
+    },
+  )
+
+  expect done.ending == :filled and done.machine.longest_stand >= 100
 }

@@ -17,6 +17,7 @@ pub data Machine {
   unloaded: List<Garment> = [],
   turns: Int = 0,
   seconds_stood: Int = 0,  // since a station last fired or the wheel turned
+  longest_stand: Int = 0,
   working: Set<Int> = Set(),
   most_working: Int = 0,
   confirmed: Set<Int> = Set(),
@@ -79,6 +80,7 @@ fn Machine.rotate(edit self) {
 fn Machine.tick(edit self) {
   @confirmed = Set()
   @seconds_stood += 1
+  @longest_stand = max(@longest_stand, @seconds_stood)
 }
 
 fn Machine.snapshot(self) -> Machine { self }
@@ -100,6 +102,7 @@ pub FakePress is Press {
   }
 
   fn stand(self) -> Press.stand {
+    _ = tasks.sleep(1s)
     Floor.tick()
     :stood
   }

@@ -7,7 +7,7 @@ import tasks
 import ./drive { Ending }
 import ./job { Job }
 import ./job_file
-import ./mishaps { Cycle, Fault, Jam, Mishaps, Percent }
+import ./mishaps { Cycle, Fault, Jam, Mishaps, Pause, Percent }
 import ./operator
 import ./panel { Controls, Panel }
 import ./press { Press }
@@ -26,13 +26,17 @@ data RunOptions {
   jams: List<Jam>,             // keep this station from clearing for a while
   fault_percent: Percent = 0,  // the chance of a fault each time that a station fires
   seed: Int = 1,               // chooses those faults
+  pauses: List<Pause>,         // pause at the start of this cycle
   stop: Cycle?,                // make a normal stop at the start of this cycle
 }
 
 Command is cli.Cli
 
 RunOptions is cli.Cli {
-  faults as "--fault CYCLE:STATION", jams as "--jam CYCLE:STATION:SECONDS", stop as "--stop CYCLE"
+  faults as "--fault CYCLE:STATION",
+  jams as "--jam CYCLE:STATION:SECONDS",
+  pauses as "--pause CYCLE:SECONDS",
+  stop as "--stop CYCLE"
 }
 
 // Nothing in the program can turn the wheel without first asking every station.
@@ -77,7 +81,8 @@ fn run(job: Job, options: RunOptions) -> u8 {
     return refuse("--fault and --jam need a station from 1 to {job.stations.size}")
   }
 
-  with Press = Simulator { speed: options.speed, mishaps }, Panel = Controls.new(options.stop) {
+  with Press = Simulator { speed: options.speed, mishaps },
+      Panel = Controls.new(options.stop, options.pauses) {
     sockets.receive_signals([:int, :term, :hup], signals => {
       Console.print(report.laps_line(job))
       var wheel = Wheel.new(job)

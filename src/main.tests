@@ -190,3 +190,51 @@ test "other input gets a hint, and the next command still works" with scenarios 
     expect done.exit_code == 1 and done.stderr.count("type one of") == 2
   })
 }
+
+test "a long pause spoils the wet and the heated shirts, which are replaced" with scenarios {
+  with_carousel(() => {
+    expect run_command("run team.job --pause 7:30").stdout.contains("No shirts were lost.")
+    expect run_command("run team.job --pause 7:121") == CommandResult {
+      stdout: """
+        Each shirt needs 3 laps.
+        Order filled after 54 cycles.
+
+        size   wanted  good  lost  short
+        S           3     3     2      0
+        M           5     5     1      0
+        L           4     4     0      0
+        total      12    12     3      0
+
+        lost shirt  size  cycle  station          cause
+        #5          M         7  3 (dry)          scorched under the heater
+        #2          S         7  6 (print black)  wet ink skinned over
+        #1          S         7  7 (empty)        wet ink skinned over
+
+        """,
+    }
+  })
+}
+
+test "a typed pause holds the press, even through a stop, until it's resumed" with scenarios {
+  with_carousel(() => {
+    process = start_long_order()
+    process.type_text("pause\nstop\n")
+    expect process.wait_for_exit(10m) is none
+    expect process.stderr().contains("still paused")
+
+    process.type_text("resume\n")
+    expect process.wait_for_exit(1m) == 1
+    expect process.stdout().contains("total       9     1     2      8")
+    expect process.stdout().contains("#1          M         3  3 (dry)        scorched")
+    expect process.stdout().contains("#2          M         3  2 (print red)  wet ink")
+  })
+}
+
+test "a pause that nobody can resume halts the press" with scenarios {
+  with_carousel(() => {
+    process = start_long_order()
+    process.type_text("pause\n")
+    process.close_input()
+    expect process.wait_for_exit(1m) == 3
+  })
+}

@@ -8,6 +8,7 @@ pub type Percent = Int where 0 <= it <= 99  // At 100, no order could ever be fi
 // A station is written from 1, and kept from 0.
 pub data Fault { cycle: Cycle, station: Size }
 pub data Jam { cycle: Cycle, station: Size, seconds: Seconds }
+pub data Pause { cycle: Cycle, seconds: Seconds }
 
 pub data Mishaps {
   faults: List<Fault> = [],
@@ -64,5 +65,18 @@ pub Jam is FromText {
       station: try parse_station(station),
       seconds: try parse_seconds(seconds),
     }
+  }
+}
+
+pub Pause is Shown {
+  fn text(self) -> Text { "{@cycle}:{@seconds}" }
+}
+
+pub Pause is FromText {
+  misfit = "has to be CYCLE:SECONDS, with the cycle from 1"
+
+  fn read(text: Str) -> Pause? {
+    [cycle, seconds] = text.split(':').list() else return none
+    Pause { cycle: try parse_cycle(cycle), seconds: try parse_seconds(seconds) }
   }
 }

@@ -34,6 +34,11 @@ fn listen_to_input() {
       explain_buttons()
     }
   }
+
+  if Panel.is_held() and not tasks.is_canceled() {
+    io.print_error("carousel: the input has ended, so nobody can resume")
+    push(:halt)
+  }
 }
 
 fn listen_to_signals(signals: sockets.SignalQueue) {
@@ -47,6 +52,7 @@ fn listen_to_signals(signals: sockets.SignalQueue) {
 fn push(button: Button) {
   Panel.push(button)
   io.print_error("carousel: {button.notice}")
+  if button is :stop and Panel.is_held() { io.print_error("carousel: still {Button.pause.notice}") }
 }
 
 fn explain_buttons() {

@@ -7,6 +7,7 @@ import ./wheel { Action }
 pub type Speed = Int where 1 <= it <= 1_000_000
 
 const turn_time = 1s
+const shortest_stand = 1ms  // so that a pause doesn't keep the processor busy at a high speed
 
 table work_time(action: Action) -> Duration {
   :load(_)         => 4s
@@ -50,6 +51,6 @@ pub Simulator is Press {
 
   fn stand(self) -> Press.stand {
     Standstill.tick()
-    if @spend(1s) { :stood } else { :timed_out }
+    if tasks.sleep(max(1s / @speed, shortest_stand)) is :woke { :stood } else { :timed_out }
   }
 }
