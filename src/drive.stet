@@ -9,6 +9,11 @@ pub type Halt = jammed(station: Size) | silent_station(station: Size) | wheel_fa
 
 pub type Ending = filled | stopped | halted(Halt)
 
+// Is told what each station did, once in each cycle, when all have finished.
+pub port Display {
+  show(wheel: Wheel, actions: [Action?])
+}
+
 spec fn was_stop_ordered() -> Bool {
   any Panel.orders(_, _) returned orders { orders.is_stopped }
 }
@@ -92,6 +97,8 @@ fn fire_stations(edit wheel: Wheel) {
 
     if planned is some(action) { wheel.record(station, action, faults[station]) }
   }
+
+  Display.show(wheel, actions)
 
   // The command may yet be carried out, even after the station has said that it's clear.
   if faults.find(:no_answer) is some(station) { fail Halt.silent_station(station) }

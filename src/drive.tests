@@ -4,8 +4,9 @@ import ./fake_press { FakePress, Floor, Machine, Trouble }
 import ./job { Job }
 import ./job_file
 import ./panel { Controls }
+import ./watch { Watch }
 
-with Panel = Controls.new()
+with Panel = Controls.new(), Display = Watch { is_on: false }
 
 data Run { ending: Ending, wheel: Wheel, machine: Machine }
 

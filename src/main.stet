@@ -4,7 +4,7 @@ import io
 import sockets
 import system
 import tasks
-import ./drive { Ending }
+import ./drive { Display, Ending }
 import ./job { Job }
 import ./job_file
 import ./mishaps { Cycle, Fault, Jam, Mishaps, Pause, Percent }
@@ -13,6 +13,7 @@ import ./panel { Controls, Panel }
 import ./press { Press }
 import ./report
 import ./simulator { Simulator, Speed }
+import ./watch { Watch }
 import ./wheel { Wheel }
 
 // Drives an order through a rotating screen printing press.
@@ -21,6 +22,7 @@ type Command =
   | run(job: cli.File, RunOptions)  // print the order on a simulated press
 
 data RunOptions {
+  watch: Bool,                 // print the wheel after each cycle
   speed: Speed = 100,          // how many times as fast as a real press to run
   faults: List<Fault>,         // spoil the shirt that this station works on in this cycle
   jams: List<Jam>,             // keep this station from clearing for a while
@@ -82,7 +84,8 @@ fn run(job: Job, options: RunOptions) -> u8 {
   }
 
   with Press = Simulator { speed: options.speed, mishaps },
-      Panel = Controls.new(options.stop, options.pauses) {
+      Panel = Controls.new(options.stop, options.pauses),
+      Display = Watch { is_on: options.watch } {
     sockets.receive_signals([:int, :term, :hup], signals => {
       Console.print(report.laps_line(job))
       var wheel = Wheel.new(job)

@@ -238,3 +238,21 @@ test "a pause that nobody can resume halts the press" with scenarios {
     expect process.wait_for_exit(1m) == 3
   })
 }
+
+test "watch shows each cycle" with scenarios {
+  with_carousel(() => {
+    write_file("small.job", one_lap_job("size M 2"))
+    expect run_command("run small.job --watch --fault 2:2").stdout.starts_with("""
+      Each shirt needs 1 lap.
+      cycle  load    print red  dry     cool    unload
+          1  #1*     .          .       .       .
+          2  #2*     x          .       .       .
+          3  #3*     #2*        x       .       .
+          4  .       #3*        #2*     x       .
+          5  .       .          #3*     #2*     off
+          6  .       .          .       #3*     off
+          7  .       .          .       .       off
+      Order filled after 7 cycles.
+      """)
+  })
+}
