@@ -1,9 +1,12 @@
+import random
 import sim
 import tasks
 import ./fake_press { FakePress, Floor, Machine, Trouble }
-import ./job { Job }
+import ./job { Ink, Job, Limits, OrderLine, Station, Step }
 import ./job_file
+import ./mishaps { Pause }
 import ./panel { Controls }
+import ./route
 import ./watch { Watch }
 
 with Panel = Controls.new(), Display = Watch { is_on: false }
@@ -18,7 +21,11 @@ fn small_job(rest: Str) -> Job {
 
 // Runs the job, and checks that the controller's account agrees with the garments that came off.
 fn run(job: Job, troubles: [((Int, Int), Trouble)] = []) -> Run {
-  with Floor = Machine { stations: job.stations, troubles: Map.of_pairs(troubles) } {
+  with Floor = Machine {
+    stations: job.stations,
+    limits: job.limits,
+    troubles: Map.of_pairs(troubles),
+  } {
     var wheel = Wheel.new(job)
     ending = with Press = (FakePress {}) { drive(edit wheel) }
     machine = Floor.snapshot()
@@ -114,4 +121,96 @@ test "a jam that clears during a pause doesn't turn the wheel, or count toward i
   )
 
   expect done.ending == :filled and done.machine.longest_stand >= 100
+}
+
+// Generated runs use small numbers, so that their events often meet a shirt, and each other.
+type Color = red | blue
+type Few = Int where 0 <= it <= 3
+type Early = Int where 1 <= it <= 24
+type Brief = u8 where it <= 12
+type AFew<T> = List<T> where it.size <= 3
+
+data Story {
+  extra_stations: AFew<Color?>,  // a second screen for a color, or an empty station
+  layout_seed: u8,
+  inks: ((Color, Few), AFew<(Color, Few)>),
+  sizes: (Few, Few),
+  limits: (Brief, Brief),
+  faults: List<(Early, Early)>,
+  jams: AFew<(Early, Early, Brief)>,
+  pauses: AFew<(Early, Brief)>,
+  stop_cycle: Early?,
+}
+
+fn Story.all_inks(self) -> List<(Color, Few)> { [@inks.0] + @inks.1 }
+
+fn Story.job(self) -> Job {
+  var middle: List<Station> = [
+    :work(:print("red")),
+    :work(:print("blue")),
+    :work(:dry),
+    :work(:cool),
+  ]
+  for extra in @extra_stations {
+    middle.push(if extra is some(color) { :work(:print(color.name)) } else { :empty })
+  }
+
+  var rng = random.new(@layout_seed)
+  rng.shuffle(edit middle)
+  Job.new(
+    [Station.load] + middle + [Station.unload],
+    @all_inks().map(((color, cooling_stops)) => Ink { color: color.name, cooling_stops }),
+    [
+      OrderLine { size_name: "S", wanted: 1 + @sizes.0 },
+      OrderLine { size_name: "L", wanted: 1 + 3 * @sizes.1 },
+    ],
+    Limits { wet: @limits.0, heat: @limits.1, jam: 10 },
+  ) catch e {
+    panic("the layout has every station: {e}")
+  }
+}
+
+fn Story.troubles(self, station_count: Int) -> List<((Int, Int), Trouble)> {
+  @faults.map(((cycle, at)) => ((Int(cycle), at % station_count), Trouble.fault))
+    + @jams.map(((cycle, at, seconds)) => ((Int(cycle), at % station_count), Trouble.jam(seconds)))
+}
+
+fn Story.expected_marks(self) -> List<Step> {
+  var marks = List<Step>()
+  for (color, cooling_stops) in @all_inks() {
+    marks.append([:print(color.name), :dry])
+    for _ in 0..cooling_stops { marks.push(:cool) }
+  }
+
+  marks
+}
+
+test "on any press, the report agrees with what happened to the garments" (story: Story) {
+  job = story.job()
+  pauses = story.pauses.map(((cycle, seconds)) => Pause { cycle, seconds })
+  Run { ending, wheel, machine } = with Panel = Controls.new(story.stop_cycle, pauses) {
+    run(job, story.troubles(job.stations.size))
+  }
+
+  // Each garment is either perfect and counted as good, or else listed once as a loss.
+  perfect = machine.unloaded.filter(garment => not garment.is_damaged)
+  everything = machine.unloaded + machine.garments.values()
+  expect perfect.all(garment => garment.marks == story.expected_marks())
+  expect perfect.all(garment => garment.laps == route.laps(job))
+  for line in 0..2 {
+    expect wheel.good[line] == perfect.count(garment => garment.line == line)
+    expect wheel.good[line] + wheel.losses.count(loss => loss.line == line)
+      == everything.count(garment => garment.line == line)
+  }
+
+  expect Set.of(wheel.losses.map(loss => loss.shirt)).size == wheel.losses.size
+  if story.stop_cycle is some(cycle) { expect everything.all(garment => garment.loaded_in < cycle) }
+
+  is_filled = wheel.good == job.order.map(line => Int(line.wanted))
+  match ending {
+    :filled => expect is_filled and machine.garments.is_empty()
+    :stopped =>
+      expect story.stop_cycle is not none and not is_filled and machine.garments.is_empty()
+    :halted(why) => expect why is :jammed(_) and story.jams.any(jam => jam.2 > 10)
+  }
 }

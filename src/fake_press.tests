@@ -1,17 +1,26 @@
 // A press that keeps its own record of what happens to each garment, and fails the test if the
 // controller does anything unsafe. It knows nothing of the controller's bookkeeping.
 import tasks
-import ./job { Station, Step }
+import ./job { Limits, Station, Step }
 import ./press { Press }
 import ./wheel { Action }
 
-pub data Garment { line: Int, marks: List<Step> = [], is_damaged: Bool = false }
+pub data Garment {
+  line: Int,
+  loaded_in: Int,  // a cycle
+  laps: Int = 0,
+  marks: List<Step> = [],
+  wet_seconds: Int? = none,  // none while it's dry
+  heated_seconds: Int = 0,
+  is_damaged: Bool = false,
+}
 
 // What goes wrong at a station in a cycle. A jam lasts for some seconds of standing.
 pub type Trouble = fault | jam(seconds: u8)
 
 pub data Machine {
   stations: List<Station>,
+  limits: Limits = Limits {},
   troubles: Map<(Int, Int), Trouble>,   // by cycle and station
   garments: Map<Int, Garment> = Map(),  // by pallet
   unloaded: List<Garment> = [],
@@ -41,7 +50,7 @@ fn Machine.end(edit self, station: Int, action: Action) -> Bool {
   pallet = @pallet_at(station)
   if action is :load(line) {
     expect @stations[station] is :load and not @garments.has(pallet)
-    @garments[pallet] = Garment { line }
+    @garments[pallet] = Garment { line, loaded_in: @turns + 1 }
   }
 
   is_fault = @troubles.get((@turns + 1, station)) is some(:fault)
@@ -52,6 +61,8 @@ fn Machine.end(edit self, station: Int, action: Action) -> Bool {
     :work(step) => {
       expect @stations[station] == :work(step)
       garment.marks.push(step)
+      if step is :print(_) { garment.wet_seconds = 0 }
+      if step is :dry { garment.wet_seconds = none }
     }
     :unload => {
       expect @stations[station] is :unload
@@ -75,12 +86,21 @@ fn Machine.rotate(edit self) {
   @confirmed = Set()
   @seconds_stood = 0
   @turns += 1
+  for _, edit garment in @garments { garment.heated_seconds = 0 }
+  if edit @garments.get(@pallet_at(@stations.size - 1)) is some(garment) { garment.laps += 1 }
 }
 
 fn Machine.tick(edit self) {
   @confirmed = Set()
   @seconds_stood += 1
   @longest_stand = max(@longest_stand, @seconds_stood)
+  for at, station in @stations {
+    edit garment = @garments.get(@pallet_at(at)) else continue
+    if station is :work(:dry) { garment.heated_seconds += 1 }
+    garment.wet_seconds = garment.wet_seconds.map(seconds => seconds + 1)
+    is_skinned = garment.wet_seconds is some(seconds) and seconds > @limits.wet
+    if is_skinned or garment.heated_seconds > @limits.heat { garment.is_damaged = true }
+  }
 }
 
 fn Machine.snapshot(self) -> Machine { self }
