@@ -28,7 +28,9 @@ pub fn drive(edit wheel: Wheel) -> Ending {
 
   // Whatever happens, each shirt that was loaded ends up good or lost.
   claim wheel.loaded == wheel.good.sum() + wheel.losses.size
-  claim if result is :filled { wheel.is_filled() }
+  claim if result is :filled {
+    every line in 0..wheel.good.size { wheel.good[line] == wheel.job.order[line].wanted }
+  }
 
   // Nothing starts to move while the press is paused or halted.
   claim before Press.fire(_, _, _) { may_move() }
@@ -106,6 +108,9 @@ fn fire_stations(edit wheel: Wheel) {
 
 // A station is never fired again for want of an answer, since that could print a layer twice.
 fn fire(cycle: Int, station: Size, action: Action) -> Cause? {
+  claim Press.fire.calls.size == 1
+  claim (result is none) == (Press.fire returned :done)
+
   match Press.fire(cycle, station, action) {
     :done => none
     :fault => :fault

@@ -71,6 +71,14 @@ pub fn Wheel.action_at(self, station: Size) -> Action? {
   require station < @pallets.size
 
   claim if @is_stopping { result is not some(:load(_)) }
+  claim if result is some(:work(step)) { @job.stations[station] == :work(step) }
+
+  // Unless the press is stopping, a bare pallet at the loader gets a shirt while any size is short.
+  claim if station == 0 and @pallets[0] is :bare and not @is_stopping {
+    result is some(:load(_)) or every line in 0..@good.size {
+      @good[line] + in_progress(@pallets, line) == @job.order[line].wanted
+    }
+  }
 
   match (@job.stations[station], @pallets[station]) {
     (:load, :bare) if not @is_stopping => :load(try @line_to_load())
@@ -81,6 +89,12 @@ pub fn Wheel.action_at(self, station: Size) -> Action? {
   }
 }
 
+spec fn Wheel.holds_finished(self, station: Int, line: Int) -> Bool {
+  @pallets.get(station) is some(:sound(shirt))
+    and shirt.line == line
+    and shirt.received == @job.recipe
+}
+
 // Records that the station has carried out its action, with a fault if it has one.
 pub fn Wheel.record(edit self, station: Size, action: Action, fault: Cause?) {
   require station < @pallets.size
@@ -88,17 +102,19 @@ pub fn Wheel.record(edit self, station: Size, action: Action, fault: Cause?) {
 
   // A shirt only counts as good if it's unloaded without a fault, and has had exactly its recipe.
   claim every line in 0..@good.size {
-    @good[line]
-      == (old @good)[line]
-        + if (old @pallets)[station] is :sound(shirt)
-            and shirt.line == line
-            and shirt.received == @job.recipe
-            and action is :unload
-            and fault is none {
-              1
-            } else {
-              0
-            }
+    is_good = action is :unload and fault is none and (old self).holds_finished(station, line)
+    @good[line] == (old @good)[line] + if is_good { 1 } else { 0 }
+  }
+
+  // A shirt starts with nothing, and receives just what its stations have done.
+  claim if @pallets[station] is :sound(shirt) {
+    match action {
+      :load(line) => shirt.line == line and shirt.received.is_empty()
+      :work(step) => (old @pallets)[station] is :sound(earlier)
+        and shirt.line == earlier.line
+        and shirt.received == earlier.received + [step]
+      :unload => false
+    }
   }
 
   claim every other in 0..@pallets.size {
@@ -177,6 +193,9 @@ pub fn Wheel.abandon(edit self) {
 
 // Moves each pallet on to the next station.
 pub fn Wheel.turn(edit self) {
+  claim @pallets[0] == (old @pallets)[@pallets.size - 1]
+  claim @pallets[1..] == (old @pallets)[..@pallets.size - 1]
+
   last = @pallets.remove(@pallets.size - 1)
   @pallets.insert(0, last)
   @cycle += 1
