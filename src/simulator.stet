@@ -30,13 +30,14 @@ fn Stopwatch.elapsed(self) -> Int { @seconds }
 
 pub data Simulator { speed: Speed, mishaps: Mishaps }
 
-// Returns false if the wait was interrupted.
-fn Simulator.spend(self, time: Duration) -> Bool { tasks.sleep(time / @speed) is :woke }
+// A movement always runs to its end. Otherwise, suspending the program for longer than the
+// controller waits, as with Ctrl-Z, would make healthy stations look silent.
+fn spend(time: Duration) { _ = tasks.uncanceled(forever, () => tasks.sleep(time)) }
 
 pub Simulator is Press {
   fn fire(self, cycle: Int, station: Size, action: Action) -> Press.fire {
     Standstill.reset()
-    if not @spend(work_time(action)) { return :timed_out }
+    spend(work_time(action) / @speed)
     if @mishaps.is_fault(cycle, station) { :fault } else { :done }
   }
 
@@ -46,11 +47,13 @@ pub Simulator is Press {
 
   fn turn(self) -> Press.turn {
     Standstill.reset()
-    if @spend(turn_time) { :turned } else { :timed_out }
+    spend(turn_time / @speed)
+    :turned
   }
 
   fn stand(self) -> Press.stand {
     Standstill.tick()
-    if tasks.sleep(max(1s / @speed, shortest_stand)) is :woke { :stood } else { :timed_out }
+    spend(max(1s / @speed, shortest_stand))
+    :stood
   }
 }
