@@ -214,3 +214,26 @@ test "on any press, the report agrees with what happened to the garments" (story
     :halted(why) => expect why is :jammed(_) and story.jams.any(jam => jam.2 > 10)
   }
 }
+
+test "the operator and the stations can act in any order" {
+  stop_after = 1s * each(0..12)
+  (done, _, _) = simulate(
+    only: [],
+    () => tasks.all(
+      () => run(small_job("size S 2\nsize M 9\nlimit heat 2\nlimit wet 2")),
+      () => {
+        _ = tasks.sleep(stop_after)
+        Panel.push(:stop)
+      },
+      () => {
+        _ = tasks.sleep(6s)
+        Panel.push(:pause)
+        _ = tasks.sleep(9s)
+        Panel.push(:resume)
+      },
+    ),
+  )
+
+  expect done.ending == :stopped and done.machine.garments.is_empty()
+  expect done.wheel.good.sum() == done.machine.unloaded.count(garment => not garment.is_damaged)
+}
