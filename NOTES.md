@@ -15,3 +15,16 @@ SPEC.md is silent on these. Each says what the program does until the owner deci
 5. Every spoiled shirt is replaced in its own size, and I never get more than I ordered.
 6. No shirt rides more laps than it needs.
 7. Nothing starts to move while the press is paused or after it's halted.
+
+## Other rules
+- Sizes are loaded in the order of the job file. A replacement goes on the next bare pallet, ahead of later sizes.
+- Any fault spoils its shirt, even at the loader, a cooler or the unloader. A spoiled shirt gets no more work, and comes off when it next reaches the unloader.
+- A shirt that's spoiled during a normal stop isn't replaced. A stop can't be called off. If the order is filled anyway, it counts as filled.
+- Only standing still counts toward the wet and heat limits, and riding doesn't. A heater stays hot while the press stands, even if it wasn't fired.
+- Time spent paused doesn't count toward the jam limit.
+- If a station or the wheel doesn't answer within a minute, the press halts. The command isn't sent again, since it may have been carried out.
+- If the input ends during a typed pause, the press halts, since nobody can resume. Otherwise the end of the input changes nothing.
+- `resume` doesn't cut short a `--pause`. Two that are given for one cycle overlap.
+- A pause or a jam runs at most 1,000 times as fast as real time, whatever the speed.
+- `--fault-percent` goes up to 99, since at 100 no order could be filled.
+- A color may have several stations and several layers. A size may only be listed once. If a limit is given twice, the last one counts.
