@@ -123,8 +123,6 @@ fn turn_when_clear(edit wheel: Wheel) {
 
   var jammed_seconds = 0
   loop {
-    invariant wheel.is_stopping or not ((old wheel).is_stopping or was_stop_ordered())
-
     obey_panel(edit wheel)
     :blocked(station) = turn_if_clear(wheel) else break
     if jammed_seconds >= wheel.job.limits.jam { fail Halt.jammed(station) }

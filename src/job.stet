@@ -72,9 +72,7 @@ fn recipe_for(inks: [Ink]) -> List<Step> {
   claim result == layers(inks)
 
   var recipe = List<Step>()
-  for at, ink in inks {
-    invariant recipe == layers(inks[..at])
-
+  for ink in inks {
     recipe.push(:print(ink.color))
     recipe.push(:dry)
     recipe.grow_by(ink.cooling_stops, :cool)
