@@ -37,7 +37,7 @@ jobs/team-shirts.job is a sample. Names are single words, and `#` starts a comme
 | `limit jam SECONDS` | How long to wait for the stations to clear, before the press halts. 300 by default. |
 
 ## While it runs
-Type one of these, and Enter. Work that has begun is finished first.
+Type one of these, and Enter. A station that is at work always ends its stroke first.
 
 | Command | Effect |
 |-|-|
