@@ -1,5 +1,6 @@
 // These tests run the real main on a simulated machine.
 import sim
+import unix
 import server/scenarios { CommandResult, HostProcess, run_command, start_command, wait, write_file }
 
 const team_shirts: [u8] = embed "../jobs/team-shirts.job"
@@ -227,6 +228,35 @@ test "a typed pause holds the press, even through a stop, until it's resumed" wi
     expect process.stdout().contains("total       9     1     2      8")
     expect process.stdout().contains("#1          M         3  3 (dry)        scorched")
     expect process.stdout().contains("#2          M         3  2 (print red)  wet ink")
+  })
+}
+
+test "resume doesn't call off a stop or a halt that the controller has yet to see" with scenarios {
+  with_carousel(() => {
+    (word, exit_code, headline) = each(
+      ("stop", 1, "Stopped after 7 cycles."),
+      ("halt", 3, "Halted by the operator after 3 cycles."),
+    )
+
+    process = start_long_order()
+    process.type_text("pause\n{word}\nresume\n")
+    expect process.wait_for_exit(1m) == exit_code and process.stdout().contains(headline)
+  })
+}
+
+test "no signal lifts a pause, and only a second Ctrl-C halts" with scenarios {
+  with_carousel(() => {
+    process = start_long_order()
+    process.type_text("pause\n")
+    for signal in [unix.SignalKind.term, :hup, :int, :term, :hup] {
+      wait(1m)
+      process.signal(signal)
+    }
+
+    expect process.wait_for_exit(1m) is none
+    process.signal(:int)
+    expect process.wait_for_exit(1m) == 3
+    expect process.stdout().contains("Halted by the operator after 3 cycles.")
   })
 }
 

@@ -12,6 +12,13 @@ pub fn listen(signals: sockets.SignalQueue) {
 }
 
 fn listen_to_input() {
+  // Only the operator can say that it's safe to move again.
+  claim before push(button) {
+    if button is :resume {
+      last io.read_stdin_line(_) returned some(typed) and typed.trim().utf8_lossy() == "resume"
+    }
+  }
+
   // Input from a file never waits, so the stations are given a turn after each line.
   while tasks.yield_now() {
     line = io.read_stdin_line(max_line_bytes) catch e {
@@ -42,6 +49,9 @@ fn listen_to_input() {
 }
 
 fn listen_to_signals(signals: sockets.SignalQueue) {
+  // A signal never lifts a pause.
+  claim before Panel.push(button) { button is :stop | :halt }
+
   var was_interrupted = false
   while signals.next() is some(signal) {
     push(if signal is :int and was_interrupted { :halt } else { :stop })
@@ -50,6 +60,10 @@ fn listen_to_signals(signals: sockets.SignalQueue) {
 }
 
 fn push(button: Button) {
+  // The operator isn't told that a button has been pushed until it has.
+  claim before Panel.push(pushed) { pushed == button }
+  claim before io.print_error(_) { Panel.push(button) called }
+
   Panel.push(button)
   io.print_error("carousel: {button.notice}")
   if button is :stop and Panel.is_held() { io.print_error("carousel: still {Button.pause.notice}") }

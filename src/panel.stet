@@ -16,14 +16,28 @@ pub type Controls {
   pauses: List<Pause>,  // which begin and end by themselves
   pushed: Orders = Orders {},
 }
+  // Nothing calls off a stop or a halt, or changes the schedule.
+  claim every method {
+    (@pushed.is_stopped or not old @pushed.is_stopped)
+      and (@pushed.is_halted or not old @pushed.is_halted)
+      and @stop_cycle == old @stop_cycle
+      and @pauses == old @pauses
+  }
 
 pub shared port Panel = Controls { push, is_held, orders }
 
 pub fn Controls.new(stop_cycle: Cycle? = none, take pauses: List<Pause> = []) -> Controls {
+  claim result.stop_cycle == stop_cycle and result.pauses == old pauses
+  claim result.pushed == Orders { is_paused: false, is_stopped: false, is_halted: false }
+
   Controls { stop_cycle, pauses }
 }
 
 fn Controls.push(edit self, button: Button) {
+  claim @pushed.is_stopped == (button is :stop or old @pushed.is_stopped)
+  claim @pushed.is_halted == (button is :halt or old @pushed.is_halted)
+  claim @pushed.is_paused == (button is :pause or (old @pushed.is_paused and button is not :resume))
+
   match button {
     :pause => @pushed.is_paused = true
     :resume => @pushed.is_paused = false
@@ -36,11 +50,39 @@ fn Controls.push(edit self, button: Button) {
 fn Controls.is_held(self) -> Bool { @pushed.is_paused and not @pushed.is_halted }
 
 fn Controls.orders(self, cycle: Int, seconds_stood: Int) -> Orders {
+  claim result.is_halted == @pushed.is_halted
+  claim result.is_stopped == (@pushed.is_stopped or (@stop_cycle is some(due) and due <= cycle))
+  claim result.is_paused
+    == (@pushed.is_paused
+      or any pause in @pauses { pause.cycle == cycle and seconds_stood < pause.seconds })
+
   is_pause_due = @pauses.any(pause => pause.cycle == cycle and seconds_stood < pause.seconds)
   is_stop_due = @stop_cycle is some(stop_cycle) and cycle >= stop_cycle
   Orders {
     is_paused: @pushed.is_paused or is_pause_due,
     is_stopped: @pushed.is_stopped or is_stop_due,
     is_halted: @pushed.is_halted,
+  }
+}
+
+// Once a button is pushed, every answer obeys it, whatever is pushed next and whenever the
+// controller asks. Only a pause can be lifted, and only by resume.
+pub fn is_button_kept(
+  take controls: Controls,
+  button: Button,
+  later: [Button],
+  cycle: Int,
+  seconds_stood: Int,
+) -> Bool {
+  claim result
+
+  controls.push(button)
+  for next in later { controls.push(next) }
+  orders = controls.orders(cycle, seconds_stood)
+  match button {
+    :stop => orders.is_stopped
+    :halt => orders.is_halted
+    :pause => orders.is_paused or later.has(:resume)
+    :resume => true
   }
 }
