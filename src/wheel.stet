@@ -46,6 +46,13 @@ pub type Wheel {
     @good[line] + in_progress(@pallets, line) <= @job.order[line].wanted
   }
 
+  // Dry ink has no wet time left over to spoil it.
+  claim every pallet in @pallets {
+    if pallet is :sound(shirt) { shirt.is_wet() or shirt.wet_seconds == 0 }
+  }
+
+spec fn Shirt.is_wet(self) -> Bool { @received.last() is some(:print(_)) }
+
 fn in_progress(pallets: [Pallet], line: Int) -> Int {
   pallets.count(pallet => pallet is :sound(shirt) and shirt.line == line)
 }
@@ -124,6 +131,13 @@ pub fn Wheel.record(edit self, station: Size, action: Action, fault: Cause?) {
   // A shirt that's involved in a fault is never sound afterward.
   claim if fault is not none { @pallets[station] is not :sound(_) }
 
+  // Without a fault, nothing is spoiled. Work restarts its shirt's wet time, and no other clock.
+  claim if fault is none and action is not :unload {
+    @pallets[station] is :sound(shirt) and shirt.wet_seconds == 0
+  }
+
+  claim @cycle == old @cycle and @seconds_stood == old @seconds_stood
+
   match action {
     :load(line) => {
       @loaded += 1
@@ -152,10 +166,44 @@ fn Wheel.spoil(edit self, station: Size, cause: Cause) {
   @pallets[station] = :spoiled
 }
 
+// Whether one more second of standing takes the shirt at the station past the job's heat limit.
+spec fn Wheel.would_scorch(self, station: Int) -> Bool {
+  @job.stations.get(station) is some(:work(:dry)) and @seconds_stood >= @job.limits.heat
+}
+
+spec fn Wheel.would_skin_over(self, shirt: Shirt) -> Bool {
+  shirt.is_wet() and shirt.wet_seconds >= @job.limits.wet
+}
+
+// Whether `now` is what a second of standing makes of the pallet at the station. A shirt is spoiled
+// if it passes a limit, and otherwise nothing about it changes but its wet time.
+spec fn Wheel.stands_as(self, station: Int, now: Pallet) -> Bool {
+  some(:sound(shirt)) = @pallets.get(station) else return @pallets.get(station) == now
+  if @would_scorch(station) or @would_skin_over(shirt) { return now is :spoiled }
+  now is :sound(later)
+    and later == Shirt { ..shirt, wet_seconds: later.wet_seconds }
+    and later.wet_seconds == shirt.wet_seconds + if shirt.is_wet() { 1 } else { 0 }
+}
+
 // Records that the press has stood still for another second, for a pause or a jam.
 pub fn Wheel.stand(edit self) {
+  claim every station in 0..@pallets.size { (old self).stands_as(station, @pallets[station]) }
+  claim @seconds_stood == old @seconds_stood + 1 and @cycle == old @cycle
+  claim @loaded == old @loaded and @good == old @good and @is_stopping == old @is_stopping
+
+  // However it got there, no shirt that's past a limit is left sound.
+  claim every station, pallet in @pallets {
+    if pallet is :sound(shirt) {
+      shirt.wet_seconds <= @job.limits.wet
+        and (@job.stations[station] is not :work(:dry) or @seconds_stood <= @job.limits.heat)
+    }
+  }
+
   @seconds_stood += 1
   for station in 0..@pallets.size {
+    invariant @pallets[station..] == (old @pallets)[station..]
+    invariant every done in 0..station { (old self).stands_as(done, @pallets[done]) }
+
     if edit @pallets[station] is :sound(shirt) and shirt.received.last() is some(:print(_)) {
       shirt.wet_seconds += 1
     }
@@ -180,6 +228,7 @@ fn Wheel.damage_at(self, station: Size) -> Cause? {
 pub fn Wheel.stop(edit self) {
   // Every station but the loader goes on just as it would have.
   claim every station in 1..@pallets.size { @action_at(station) == (old self).action_at(station) }
+  claim identical(self, Wheel { ..old self, is_stopping: true })
 
   @is_stopping = true
 }
@@ -195,6 +244,8 @@ pub fn Wheel.abandon(edit self) {
 pub fn Wheel.turn(edit self) {
   claim @pallets[0] == (old @pallets)[@pallets.size - 1]
   claim @pallets[1..] == (old @pallets)[..@pallets.size - 1]
+  claim identical(self, Wheel { ..old self, pallets: @pallets, cycle: @cycle, seconds_stood: 0 })
+  claim @cycle == old @cycle + 1
 
   last = @pallets.remove(@pallets.size - 1)
   @pallets.insert(0, last)
