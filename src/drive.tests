@@ -1,7 +1,7 @@
 import random
 import sim
 import tasks
-import ./fake_press { FakePress, Floor, Machine, Trouble }
+import ./fake_press { Damage, FakePress, Floor, Machine, Trouble }
 import ./job { Ink, Job, Limits, OrderLine, Station, Step }
 import ./job_file
 import ./mishaps { Pause }
@@ -31,7 +31,7 @@ fn run(job: Job, troubles: [((Int, Int), Trouble)] = []) -> Run {
     machine = Floor.snapshot()
     for line, good in wheel.good {
       perfect = machine.unloaded.count(garment => {
-        garment.line == line and garment.marks == job.recipe and not garment.is_damaged
+        garment.line == line and garment.marks == job.recipe and not garment.is_damaged()
       })
 
       expect good <= perfect <= job.order[line].wanted
@@ -193,7 +193,7 @@ test "on any press, the report agrees with what happened to the garments" (story
   }
 
   // Each garment is either perfect and counted as good, or else listed once as a loss.
-  perfect = machine.unloaded.filter(garment => not garment.is_damaged)
+  perfect = machine.unloaded.filter(garment => not garment.is_damaged())
   everything = machine.unloaded + machine.garments.values()
   expect perfect.all(garment => garment.marks == story.expected_marks())
   expect perfect.all(garment => garment.laps == route.laps(job))
@@ -204,6 +204,20 @@ test "on any press, the report agrees with what happened to the garments" (story
   }
 
   expect Set.of(wheel.losses.map(loss => loss.shirt)).size == wheel.losses.size
+
+  // A loss names its own garment and size, and says when, where and how that was first damaged.
+  for loss in wheel.losses {
+    garment =
+      everything.first_where(each => each.number == loss.shirt) else panic("no such garment")
+    expect loss.line == garment.line
+    expect garment.damage
+      == if loss.cause is :abandoned {
+        none
+      } else {
+        Damage { cycle: loss.cycle, station: loss.station, cause: loss.cause }
+      }
+  }
+
   if story.stop_cycle is some(cycle) { expect everything.all(garment => garment.loaded_in < cycle) }
 
   is_filled = wheel.good == job.order.map(line => Int(line.wanted))
@@ -235,5 +249,5 @@ test "the operator and the stations can act in any order" {
   )
 
   expect done.ending == :stopped and done.machine.garments.is_empty()
-  expect done.wheel.good.sum() == done.machine.unloaded.count(garment => not garment.is_damaged)
+  expect done.wheel.good.sum() == done.machine.unloaded.count(garment => not garment.is_damaged())
 }

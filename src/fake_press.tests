@@ -3,16 +3,25 @@
 import tasks
 import ./job { Limits, Station, Step }
 import ./press { Press }
-import ./wheel { Action }
+import ./wheel { Action, Cause }
+
+pub data Damage { cycle: Int, station: Int, cause: Cause }
 
 pub data Garment {
+  number: Int,
   line: Int,
   loaded_in: Int,  // a cycle
   laps: Int = 0,
   marks: List<Step> = [],
   wet_seconds: Int? = none,  // none while it's dry
   heated_seconds: Int = 0,
-  is_damaged: Bool = false,
+  damage: Damage? = none,  // the first that it suffered
+}
+
+pub fn Garment.is_damaged(self) -> Bool { @damage is not none }
+
+fn Garment.suffer(edit self, cycle: Int, station: Int, cause: Cause) {
+  if @damage is none { @damage = Damage { cycle, station, cause } }
 }
 
 // What goes wrong at a station in a cycle. A jam lasts for some seconds of standing.
@@ -50,12 +59,13 @@ fn Machine.end(edit self, station: Int, action: Action) -> Bool {
   pallet = @pallet_at(station)
   if action is :load(line) {
     expect @stations[station] is :load and not @garments.has(pallet)
-    @garments[pallet] = Garment { line, loaded_in: @turns + 1 }
+    number = @garments.size + @unloaded.size + 1
+    @garments[pallet] = Garment { number, line, loaded_in: @turns + 1 }
   }
 
   is_fault = @troubles.get((@turns + 1, station)) is some(:fault)
   edit garment = @garments.get(pallet) else panic("a station fired on a bare pallet")
-  if is_fault { garment.is_damaged = true }
+  if is_fault { garment.suffer(@turns + 1, station, :fault) }
   match action {
     :load(_) => {}
     :work(step) => {
@@ -99,7 +109,8 @@ fn Machine.tick(edit self) {
     if station is :work(:dry) { garment.heated_seconds += 1 }
     garment.wet_seconds = garment.wet_seconds.map(seconds => seconds + 1)
     is_skinned = garment.wet_seconds is some(seconds) and seconds > @limits.wet
-    if is_skinned or garment.heated_seconds > @limits.heat { garment.is_damaged = true }
+    if garment.heated_seconds > @limits.heat { garment.suffer(@turns + 1, at, :scorched) }
+    if is_skinned { garment.suffer(@turns + 1, at, :skinned_over) }
   }
 }
 

@@ -28,6 +28,10 @@ pub type Wheel {
   pub readonly good: List<Int>,  // by line
   pub readonly losses: List<Loss> = [],
   pub readonly is_stopping: Bool = false,
+
+  // For the proofs: the line that each shirt was loaded for, and the shirts that came off good.
+  pub readonly loaded_lines: ProofOnly<List<Size>> = proof_only([]),
+  pub readonly good_shirts: ProofOnly<List<Shirt>> = proof_only([]),
 }
   claim @pallets.size == @job.stations.size and @good.size == @job.order.size
 
@@ -40,6 +44,40 @@ pub type Wheel {
 
   // No shirt goes missing.
   claim @loaded == @good.sum() + @losses.size + @pallets.count(pallet => pallet is :sound(_))
+
+  // Each shirt that was loaded is in exactly one place: on the wheel, among the good, or lost.
+  claim every number: Int {
+    @pallets.count(pallet => pallet is :sound(shirt) and shirt.number == number)
+        + @good_shirts.count(shirt => shirt.number == number)
+        + @losses.count(loss => loss.shirt == number)
+      == if 1 <= number <= @loaded { 1 } else { 0 }
+  }
+
+  // Wherever it is, it has the size that it was loaded in.
+  claim @loaded_lines.size == @loaded
+  claim every pallet in @pallets {
+    if pallet is :sound(shirt) { @loaded_lines.get(shirt.number - 1) == shirt.line }
+  }
+  claim every shirt in @good_shirts { @loaded_lines.get(shirt.number - 1) == shirt.line }
+  claim every loss in @losses {
+    @loaded_lines.get(loss.shirt - 1) == loss.line
+      and loss.line < @good.size
+      and loss.station < @pallets.size
+  }
+
+  // The good counts are of those shirts, and each of them has had exactly its recipe.
+  claim every line in 0..@good.size {
+    @good[line] == @good_shirts.count(shirt => shirt.line == line)
+  }
+  claim every shirt in @good_shirts { shirt.received == @job.recipe }
+
+  // The job never changes, and what has happened is never rewritten.
+  claim every method {
+    @job == old @job
+      and (old @losses).is_prefix_of(@losses)
+      and (old @loaded_lines).is_prefix_of(@loaded_lines)
+      and (old @good_shirts).is_prefix_of(@good_shirts)
+  }
 
   // No size is overfilled, even if every shirt on the wheel comes out well.
   claim every line in 0..@good.size {
@@ -58,6 +96,12 @@ fn in_progress(pallets: [Pallet], line: Int) -> Int {
 }
 
 pub fn Wheel.new(take job: Job) -> Wheel {
+  claim result.job == old job
+    and result.loaded == 0
+    and result.cycle == 1
+    and not result.is_stopping
+  claim result.seconds_stood == 0 and result.pallets.all(pallet => pallet is :bare)
+
   pallets = List.filled(job.stations.size, Pallet.bare)
   good = List.filled(job.order.size, 0)
   Wheel { job, pallets, good }
@@ -116,8 +160,9 @@ pub fn Wheel.record(edit self, station: Size, action: Action, fault: Cause?) {
   // A shirt starts with nothing, and receives just what its stations have done.
   claim if @pallets[station] is :sound(shirt) {
     match action {
-      :load(line) => shirt.line == line and shirt.received.is_empty()
+      :load(line) => shirt.number == @loaded and shirt.line == line and shirt.received.is_empty()
       :work(step) => (old @pallets)[station] is :sound(earlier)
+        and shirt.number == earlier.number
         and shirt.line == earlier.line
         and shirt.received == earlier.received + [step]
       :unload => false
@@ -138,9 +183,25 @@ pub fn Wheel.record(edit self, station: Size, action: Action, fault: Cause?) {
 
   claim @cycle == old @cycle and @seconds_stood == old @seconds_stood
 
+  // A shirt gets its number and its size as it's loaded.
+  claim @loaded_lines
+    == if action is :load(line) { old @loaded_lines + [line] } else { old @loaded_lines }
+
+  // A fault lists the station's own shirt as lost, unless it was spoiled already.
+  claim if fault is some(cause) and (old @pallets)[station] is not :spoiled {
+    @losses.size == old @losses.size + 1
+      and @losses.last() is some(loss)
+      and (loss.cycle, loss.station, loss.cause) == (@cycle, station, cause)
+      and loss.shirt
+        == if (old @pallets)[station] is :sound(shirt) { shirt.number } else { @loaded }
+  } else {
+    @losses == old @losses
+  }
+
   match action {
     :load(line) => {
       @loaded += 1
+      @loaded_lines = proof_only(@loaded_lines + [line])
       @pallets[station] = :sound(Shirt { number: @loaded, line })
     }
     :work(step) => if edit @pallets[station] is :sound(shirt) {
@@ -152,7 +213,11 @@ pub fn Wheel.record(edit self, station: Size, action: Action, fault: Cause?) {
 
   if fault is some(cause) { @spoil(station, cause) }
   if action is :unload {
-    if @pallets[station] is :sound(shirt) { @good[shirt.line] += 1 }
+    if @pallets[station] is :sound(shirt) {
+      @good[shirt.line] += 1
+      @good_shirts = proof_only(@good_shirts + [shirt])
+    }
+
     @pallets[station] = :bare
   }
 }
@@ -185,11 +250,26 @@ spec fn Wheel.stands_as(self, station: Int, now: Pallet) -> Bool {
     and later.wet_seconds == shirt.wet_seconds + if shirt.is_wet() { 1 } else { 0 }
 }
 
+// The shirt at a station, as a loss would list it now.
+spec fn Wheel.holds_lost(self, loss: Loss) -> Bool {
+  loss.cycle == @cycle
+    and @pallets.get(loss.station) is some(:sound(shirt))
+    and (loss.shirt, loss.line) == (shirt.number, shirt.line)
+}
+
 // Records that the press has stood still for another second, for a pause or a jam.
 pub fn Wheel.stand(edit self) {
   claim every station in 0..@pallets.size { (old self).stands_as(station, @pallets[station]) }
   claim @seconds_stood == old @seconds_stood + 1 and @cycle == old @cycle
   claim @loaded == old @loaded and @good == old @good and @is_stopping == old @is_stopping
+
+  // Each new loss says where its shirt stood, and which limit it passed.
+  claim every at in old @losses.size..@losses.size {
+    loss = @losses[at]
+    (old self).holds_lost(loss)
+      and loss.cause
+        == if (old self).would_scorch(loss.station) { :scorched } else { :skinned_over }
+  }
 
   // However it got there, no shirt that's past a limit is left sound.
   claim every station, pallet in @pallets {
@@ -236,6 +316,10 @@ pub fn Wheel.stop(edit self) {
 // Writes off every shirt that's still on the wheel.
 pub fn Wheel.abandon(edit self) {
   claim @pallets.all(pallet => pallet is not :sound(_))
+  claim @loaded == old @loaded and @good == old @good and @cycle == old @cycle
+  claim every at in old @losses.size..@losses.size {
+    (old self).holds_lost(@losses[at]) and @losses[at].cause is :abandoned
+  }
 
   for station in 0..@pallets.size { @spoil(station, :abandoned) }
 }
