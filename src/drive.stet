@@ -82,20 +82,56 @@ fn obey_panel(edit wheel: Wheel) {
   }
 }
 
+// Whether the station was told to do the action, and this fault, or none, is what came of it.
+spec fn is_answer(station: Size, action: Action, fault: Cause?) -> Bool {
+  match fault {
+    none => Press.fire(_, station, action) returned :done
+    some(:fault) => Press.fire(_, station, action) returned :fault
+    some(:no_answer) =>
+      Press.fire(_, station, action) returned :timed_out | :canceled | :malformed | :cut_short(_)
+    else => false
+  }
+}
+
 // Fires all the stations that have work at once, and waits for every one of them.
 fn fire_stations(edit wheel: Wheel) {
   claim before Press.fire(_, station, action) {
     station < (old wheel).pallets.size and (old wheel).action_at(station) == action
   }
 
+  claim before Press.fire(cycle, _, _) { cycle == (old wheel).cycle }
+
+  // Each station that has work is fired once and recorded once, even if another doesn't answer.
+  claim every station in 0..wheel.pallets.size {
+    times = if (old wheel).action_at(station) is none { 0 } else { 1 }
+    Press.fire(station: station).calls.size == times
+      and Wheel.record(station: station).calls.size == times
+  }
+
+  // What's recorded is what that station was told to do, and what it answered.
+  claim before Wheel.record(_, station, action, fault) { is_answer(station, action, fault) }
+
   cycle = wheel.cycle
   actions = List.filled_by(wheel.pallets.size, station => wheel.action_at(station))
   faults = tasks.map_index(actions.size, station => { fire(cycle, station, try actions[station]) })
+  prove every station in 0..actions.size {
+    if actions[station] is some(action) { is_answer(station, action, faults[station]) }
+  }
+
+  prove every station in 0..actions.size {
+    if actions[station] is none { Press.fire(station: station) never called }
+  }
+
+  prove every station in 0..actions.size { Press.fire(station: station).calls.size <= 1 }
 
   // The loader comes first, since a loss at another station could change which size is next.
   for station, planned in actions {
     invariant wheel.job == (old wheel).job
-      and wheel.pallets[station..] == (old wheel).pallets[station..]
+    invariant every later in station..actions.size { wheel.action_at(later) == actions[later] }
+    invariant every other in 0..actions.size {
+      Wheel.record(station: other).calls.size
+        == if other < station and actions[other] is not none { 1 } else { 0 }
+    }
 
     if planned is some(action) { wheel.record(station, action, faults[station]) }
   }

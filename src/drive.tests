@@ -96,6 +96,15 @@ test "a wheel that won't turn halts the press" {
   }
 }
 
+test "a station that doesn't answer isn't fired again, and the others' answers still count" {
+  sim.set_max_delay(0ms)
+  done = run(small_job("size M 9"), [((5, 1), :silence), ((5, 3), :fault)])
+  expect done.ending == :halted(:silent_station(1)) and done.machine.turns == 4
+  expect done.wheel.good == [1]
+  expect done.wheel.losses.map(loss => (loss.shirt, loss.station, loss.cause))
+    == [(4, 1, :no_answer), (2, 3, :fault), (5, 0, :abandoned), (3, 2, :abandoned)]
+}
+
 test "a normal stop loads nothing new, even for a loss, and finishes the rest" {
   done = with Panel = Controls.new(4) { run(small_job("size M 9"), [((4, 1), :fault)]) }
   expect done.ending == :stopped and done.wheel.loaded == 3 and done.wheel.good == [2]

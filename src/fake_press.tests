@@ -25,7 +25,7 @@ fn Garment.suffer(edit self, cycle: Int, station: Int, cause: Cause) {
 }
 
 // What goes wrong at a station in a cycle. A jam lasts for some seconds of standing.
-pub type Trouble = fault | jam(seconds: u8)
+pub type Trouble = fault | silence | jam(seconds: u8)
 
 pub data Machine {
   stations: List<Station>,
@@ -36,6 +36,7 @@ pub data Machine {
   turns: Int = 0,
   seconds_stood: Int = 0,  // since a station last fired or the wheel turned
   longest_stand: Int = 0,
+  fired: Set<Int> = Set(),  // in this cycle
   working: Set<Int> = Set(),
   most_working: Int = 0,
   confirmed: Set<Int> = Set(),
@@ -45,12 +46,19 @@ pub shared port Floor = Machine { begin, end, sense, rotate, tick, snapshot }
 
 fn Machine.pallet_at(self, station: Int) -> Int { (station - @turns).floor_mod(@stations.size) }
 
-fn Machine.begin(edit self, cycle: Int, station: Int) {
-  expect cycle == @turns + 1 and not @working.has(station)
+// Returns how long the station will take. The times differ, so that they end in different orders.
+fn Machine.begin(edit self, cycle: Int, station: Int) -> Duration {
+  expect cycle == @turns + 1 and not @fired.has(station)
+  @fired.add(station)
   @working.add(station)
   @most_working = max(@most_working, @working.size)
   @confirmed = Set()
   @seconds_stood = 0
+  if @troubles.get((cycle, station)) is some(:silence) {
+    1h
+  } else {
+    1s * (1 + (cycle + station) % 3)
+  }
 }
 
 // Returns whether there was a fault.
@@ -95,6 +103,7 @@ fn Machine.rotate(edit self) {
   expect @working.is_empty() and @confirmed.size == @stations.size
   @confirmed = Set()
   @seconds_stood = 0
+  @fired = Set()
   @turns += 1
   for _, edit garment in @garments { garment.heated_seconds = 0 }
   if edit @garments.get(@pallet_at(@stations.size - 1)) is some(garment) { garment.laps += 1 }
@@ -120,8 +129,7 @@ pub data FakePress {}
 
 pub FakePress is Press {
   fn fire(self, cycle: Int, station: Size, action: Action) -> Press.fire {
-    Floor.begin(cycle, station)
-    _ = tasks.sleep(1s * (1 + (cycle + station) % 3))  // so that they end in different orders
+    _ = tasks.sleep(Floor.begin(cycle, station))
     if Floor.end(station, action) { :fault } else { :done }
   }
 

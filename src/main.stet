@@ -44,6 +44,10 @@ RunOptions is cli.Cli {
 // Nothing in the program can turn the wheel without first asking every station.
 claim never uses Press.turn except [drive.turn_if_clear]
 
+// Nothing else fires a station, or adds to a shirt's record.
+claim never uses Press.fire except [drive.fire_stations]
+claim never uses Wheel.record except [drive.fire_stations]
+
 // Only the operator pushes buttons, by typing or by a signal.
 claim never uses Panel.push except [operator.push]
 claim never uses operator.push except [operator.listen_to_input, operator.listen_to_signals]

@@ -110,6 +110,10 @@ pub fn Wheel.new(take job: Job) -> Wheel {
 // Returns the first size that's short. A spoiled shirt makes its size short again, which is how it
 // gets replaced.
 fn Wheel.line_to_load(self) -> Size? {
+  claim if result is some(line) {
+    line < @good.size and @good[line] + in_progress(@pallets, line) < @job.order[line].wanted
+  }
+
   for line, ordered in @job.order {
     if @good[line] + in_progress(@pallets, line) < ordered.wanted { return line }
   }
@@ -171,6 +175,12 @@ pub fn Wheel.record(edit self, station: Size, action: Action, fault: Cause?) {
 
   claim every other in 0..@pallets.size {
     other == station or @pallets[other] == (old @pallets)[other]
+  }
+
+  // No other station's work changes, apart from which size the loader would load.
+  claim @is_stopping == old @is_stopping and @pallets.size == old @pallets.size
+  claim every other in 1..@pallets.size {
+    other == station or @action_at(other) == (old self).action_at(other)
   }
 
   // A shirt that's involved in a fault is never sound afterward.
