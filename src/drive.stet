@@ -22,6 +22,34 @@ spec fn may_move() -> Bool {
   last Panel.orders(_, _) returned orders and not orders.is_paused and not orders.is_halted
 }
 
+// Whether the panel has been read since the press last turned or stood.
+spec fn is_panel_fresh() -> Bool {
+  after Press.turn() returned _ { Panel.orders called }
+    and after Press.stand() returned _ { Panel.orders called }
+}
+
+// Whether the wheel has turned, and every station has answered, each time that it was told to.
+spec fn is_press_answering() -> Bool {
+  every Press.turn() returned answer { answer is :turned }
+    and every Press.stand() returned answer { answer is :stood }
+    and every Press.fire(_, _, _) returned answer { answer is :done | :fault }
+}
+
+spec fn was_silent(station: Size) -> Bool {
+  Press.fire(station: station) returned :timed_out | :canceled | :malformed | :cut_short(_)
+}
+
+// Whether this really happened.
+spec fn is_reason(halt: Halt) -> Bool {
+  match halt {
+    :by_operator => any Panel.orders(_, _) returned orders { orders.is_halted }
+    :jammed(station) => Press.is_clear(_, station) returned false
+    :silent_station(station) => was_silent(station)
+    :wheel_failed => any Press.turn() returned answer { answer is not :turned }
+      or any Press.stand() returned answer { answer is not :stood }
+  }
+}
+
 // Runs the press until the wheel is finished or the press halts.
 pub fn drive(edit wheel: Wheel) -> Ending {
   claim never uses Press.turn except [turn_if_clear]
@@ -35,6 +63,26 @@ pub fn drive(edit wheel: Wheel) -> Ending {
   // Nothing starts to move while the press is paused or halted.
   claim before Press.fire(_, _, _) { may_move() }
   claim before Press.turn() { may_move() }
+
+  // That answer isn't an old one: the panel is read again after each wait.
+  claim before Press.fire(_, _, _) { is_panel_fresh() }
+  claim before Press.turn() {
+    is_panel_fresh() and after Press.fire(_, _, _) returned _ { Panel.orders called }
+  }
+
+  // The wheel never turns while a station that didn't answer may still be at work.
+  claim before Press.turn() { is_press_answering() }
+
+  // The record of the wheel has turned just as often as the real one.
+  claim before Press.fire(cycle, _, _) { cycle == (old wheel).cycle + Press.turn.calls.size }
+  claim before Panel.orders(cycle, _) { cycle == (old wheel).cycle + Press.turn.calls.size }
+
+  // It only gives up on the order for a reason.
+  claim if result is :stopped {
+    not wheel.is_filled() and ((old wheel).is_stopping or was_stop_ordered())
+  }
+
+  claim if result is :halted(halt) { is_reason(halt) }
 
   // A normal stop loads nothing new, and doesn't end while a shirt is on the wheel.
   claim before Press.fire(_, _, action) {
@@ -55,8 +103,13 @@ pub fn drive(edit wheel: Wheel) -> Ending {
 
 fn run_cycles(edit wheel: Wheel) {
   claim if succeeds { wheel.is_finished() }
+  claim if fails halt { is_reason(halt) }
+  claim if wheel.is_stopping { (old wheel).is_stopping or was_stop_ordered() }
 
   loop {
+    invariant is_press_answering()
+    invariant wheel.cycle == (old wheel).cycle + Press.turn.calls.size
+    invariant if wheel.is_stopping { (old wheel).is_stopping or was_stop_ordered() }
     invariant wheel.is_stopping or not was_stop_ordered()
 
     obey_panel(edit wheel)
@@ -68,7 +121,14 @@ fn run_cycles(edit wheel: Wheel) {
 
 // Returns once the operator lets the press move.
 fn obey_panel(edit wheel: Wheel) {
-  claim if succeeds { may_move() }
+  claim before Panel.orders(_, seconds_stood) {
+    seconds_stood == (old wheel).seconds_stood + Press.stand.calls.size
+  }
+
+  claim if succeeds { may_move() and is_press_answering() }
+  claim if fails halt { is_reason(halt) }
+  claim wheel.cycle == (old wheel).cycle
+  claim if wheel.is_stopping { (old wheel).is_stopping or was_stop_ordered() }
   claim if succeeds and ((old wheel).is_stopping or was_stop_ordered()) { wheel.is_stopping }
 
   loop {
@@ -108,21 +168,14 @@ fn fire_stations(edit wheel: Wheel) {
       and Wheel.record(station: station).calls.size == times
   }
 
+  claim if succeeds { is_press_answering() }
+  claim if fails halt { is_reason(halt) }
+
   // What's recorded is what that station was told to do, and what it answered.
   claim before Wheel.record(_, station, action, fault) { is_answer(station, action, fault) }
 
-  cycle = wheel.cycle
   actions = List.filled_by(wheel.pallets.size, station => wheel.action_at(station))
-  faults = tasks.map_index(actions.size, station => { fire(cycle, station, try actions[station]) })
-  prove every station in 0..actions.size {
-    if actions[station] is some(action) { is_answer(station, action, faults[station]) }
-  }
-
-  prove every station in 0..actions.size {
-    if actions[station] is none { Press.fire(station: station) never called }
-  }
-
-  prove every station in 0..actions.size { Press.fire(station: station).calls.size <= 1 }
+  faults = fire_together(wheel.cycle, actions)
 
   // The loader comes first, since a loss at another station could change which size is next.
   for station, planned in actions {
@@ -142,6 +195,28 @@ fn fire_stations(edit wheel: Wheel) {
   if faults.find(:no_answer) is some(station) { fail Halt.silent_station(station) }
 }
 
+// Returns each station's fault, if it had one.
+fn fire_together(cycle: Int, actions: [Action?]) -> List<Cause?> {
+  claim result.size == actions.size
+  claim every station in 0..actions.size {
+    if actions[station] is some(action) {
+      is_answer(station, action, result[station])
+    } else {
+      result[station] is none
+    }
+  }
+
+  claim every station in 0..actions.size {
+    Press.fire(station: station).calls.size == if actions[station] is none { 0 } else { 1 }
+  }
+
+  claim every Press.fire(_, station, _) returned answer {
+    answer is :done | :fault or result.get(station) is some(some(:no_answer))
+  }
+
+  tasks.map_index(actions.size, station => { fire(cycle, station, try actions[station]) })
+}
+
 // A station is never fired again for want of an answer, since that could print a layer twice.
 fn fire(cycle: Int, station: Size, action: Action) -> Cause? {
   claim Press.fire.calls.size == 1
@@ -157,6 +232,18 @@ fn fire(cycle: Int, station: Size, action: Action) -> Cause? {
 fn turn_when_clear(edit wheel: Wheel) {
   claim if succeeds and ((old wheel).is_stopping or was_stop_ordered()) { wheel.is_stopping }
 
+  claim if succeeds { is_press_answering() }
+  claim if wheel.is_stopping { (old wheel).is_stopping or was_stop_ordered() }
+
+  claim if fails halt { is_reason(halt) }
+
+  // The record turns once if the real wheel did, and otherwise not at all.
+  claim succeeds == (Press.turn returned :turned) and Press.turn.calls.size <= 1
+  claim wheel.cycle == (old wheel).cycle + if succeeds { 1 } else { 0 }
+
+  // A jam only halts the press once it has had the time that the job allows.
+  claim if fails :jammed(_) { Press.stand.calls.size >= wheel.job.limits.jam }
+
   var jammed_seconds = 0
   loop {
     obey_panel(edit wheel)
@@ -170,6 +257,10 @@ fn turn_when_clear(edit wheel: Wheel) {
 }
 
 fn stand(edit wheel: Wheel) {
+  // Each second that the press stands counts against the shirts, once.
+  claim Press.stand.calls.size == 1 and succeeds == (Press.stand returned :stood)
+  claim Wheel.stand.calls.size == if succeeds { 1 } else { 0 }
+
   if Press.stand() is not :stood { fail Halt.wheel_failed }
   wheel.stand()
 }

@@ -96,6 +96,21 @@ test "a wheel that won't turn halts the press" {
   }
 }
 
+test "a press that can't keep time during a jam halts, and doesn't turn" {
+  job = small_job("size M 1")
+  with Floor = Machine {
+    stations: job.stations,
+    troubles: Map.of_pairs([((1, 2), Trouble.jam(5))]),
+  } {
+    with Press = FakePress {} {
+      var wheel = Wheel.new(job)
+      Press.stand.answer_next(:timed_out)
+      expect drive(edit wheel) == :halted(:wheel_failed)
+      expect Press.turn.calls.is_empty() and wheel.losses.size == 1
+    }
+  }
+}
+
 test "a station that doesn't answer isn't fired again, and the others' answers still count" {
   sim.set_max_delay(0ms)
   done = run(small_job("size M 9"), [((5, 1), :silence), ((5, 3), :fault)])

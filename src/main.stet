@@ -48,6 +48,11 @@ claim never uses Press.turn except [drive.turn_if_clear]
 claim never uses Press.fire except [drive.fire_stations]
 claim never uses Wheel.record except [drive.fire_stations]
 
+// The record turns and stands only where the press does.
+claim never uses Wheel.turn except [drive.turn_when_clear]
+claim never uses Wheel.stand except [drive.stand]
+claim never uses Press.stand except [drive.stand]
+
 // Only the operator pushes buttons, by typing or by a signal.
 claim never uses Panel.push except [operator.push]
 claim never uses operator.push except [operator.listen_to_input, operator.listen_to_signals]
