@@ -2,6 +2,7 @@
 import tasks
 import ./panel { Panel }
 import ./press { Press }
+import ./route
 import ./wheel { Action, Cause, Wheel }
 
 // Why the press can't go on.
@@ -52,6 +53,8 @@ spec fn is_reason(halt: Halt) -> Bool {
 
 // Runs the press until the wheel is finished or the press halts.
 pub fn drive(edit wheel: Wheel) -> Ending {
+  proved require wheel.acted.is_empty()  // It starts at the beginning of a cycle.
+
   claim never uses Press.turn except [turn_if_clear]
 
   // Whatever happens, each shirt that was loaded ends up good or lost.
@@ -59,6 +62,9 @@ pub fn drive(edit wheel: Wheel) -> Ending {
   claim if result is :filled {
     every line in 0..wheel.good.size { wheel.good[line] == wheel.job.order[line].wanted }
   }
+
+  // Each good shirt rode the laps that `plan` shows.
+  claim every shirt in wheel.good_shirts { shirt.lap == route.laps(wheel.job) }
 
   // Nothing starts to move while the press is paused or halted.
   claim before Press.fire(_, _, _) { may_move() }
@@ -102,12 +108,14 @@ pub fn drive(edit wheel: Wheel) -> Ending {
 }
 
 fn run_cycles(edit wheel: Wheel) {
+  proved require wheel.acted.is_empty()
+
   claim if succeeds { wheel.is_finished() }
   claim if fails halt { is_reason(halt) }
   claim if wheel.is_stopping { (old wheel).is_stopping or was_stop_ordered() }
 
   loop {
-    invariant is_press_answering()
+    invariant is_press_answering() and wheel.acted.is_empty()
     invariant wheel.cycle == (old wheel).cycle + Press.turn.calls.size
     invariant if wheel.is_stopping { (old wheel).is_stopping or was_stop_ordered() }
     invariant wheel.is_stopping or not was_stop_ordered()
@@ -127,7 +135,8 @@ fn obey_panel(edit wheel: Wheel) {
 
   claim if succeeds { may_move() and is_press_answering() }
   claim if fails halt { is_reason(halt) }
-  claim wheel.cycle == (old wheel).cycle
+  claim wheel.cycle == (old wheel).cycle and wheel.acted == (old wheel).acted
+  claim if (old wheel).is_work_done() { wheel.is_work_done() }
   claim if wheel.is_stopping { (old wheel).is_stopping or was_stop_ordered() }
   claim if succeeds and ((old wheel).is_stopping or was_stop_ordered()) { wheel.is_stopping }
 
@@ -155,6 +164,11 @@ spec fn is_answer(station: Size, action: Action, fault: Cause?) -> Bool {
 
 // Fires all the stations that have work at once, and waits for every one of them.
 fn fire_stations(edit wheel: Wheel) {
+  proved require wheel.acted.is_empty()
+
+  // No shirt is passed over, and none that's spoiled is left at the unloader.
+  claim wheel.is_work_done() and wheel.pallets.last() is not some(:spoiled)
+
   claim before Press.fire(_, station, action) {
     station < (old wheel).pallets.size and (old wheel).action_at(station) == action
   }
@@ -180,6 +194,16 @@ fn fire_stations(edit wheel: Wheel) {
   // The loader comes first, since a loss at another station could change which size is next.
   for station, planned in actions {
     invariant wheel.job == (old wheel).job
+    invariant every other: Size {
+      wheel.acted.has(other) == (other < station and actions[other] is not none)
+    }
+
+    invariant every other in 0..station {
+      actions[other] is not none
+        or wheel.pallets[other] is not :sound(_)
+        or wheel.action_at(other) is none
+    }
+
     invariant every later in station..actions.size { wheel.action_at(later) == actions[later] }
     invariant every other in 0..actions.size {
       Wheel.record(station: other).calls.size
@@ -230,12 +254,13 @@ fn fire(cycle: Int, station: Size, action: Action) -> Cause? {
 }
 
 fn turn_when_clear(edit wheel: Wheel) {
-  claim if succeeds and ((old wheel).is_stopping or was_stop_ordered()) { wheel.is_stopping }
+  proved require wheel.is_work_done()
 
-  claim if succeeds { is_press_answering() }
-  claim if wheel.is_stopping { (old wheel).is_stopping or was_stop_ordered() }
-
+  claim before Press.turn() { may_move() and is_panel_fresh() and is_press_answering() }
+  claim if succeeds { is_press_answering() and wheel.acted.is_empty() }
   claim if fails halt { is_reason(halt) }
+  claim if succeeds and ((old wheel).is_stopping or was_stop_ordered()) { wheel.is_stopping }
+  claim if wheel.is_stopping { (old wheel).is_stopping or was_stop_ordered() }
 
   // The record turns once if the real wheel did, and otherwise not at all.
   claim succeeds == (Press.turn returned :turned) and Press.turn.calls.size <= 1
@@ -246,6 +271,8 @@ fn turn_when_clear(edit wheel: Wheel) {
 
   var jammed_seconds = 0
   loop {
+    invariant is_press_answering() and wheel.is_work_done()
+
     obey_panel(edit wheel)
     :blocked(station) = turn_if_clear(wheel) else break
     if jammed_seconds >= wheel.job.limits.jam { fail Halt.jammed(station) }

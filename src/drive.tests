@@ -221,6 +221,7 @@ test "on any press, the report agrees with what happened to the garments" (story
   everything = machine.unloaded + machine.garments.values()
   expect perfect.all(garment => garment.marks == story.expected_marks())
   expect perfect.all(garment => garment.laps == route.laps(job))
+  expect everything.all(garment => garment.laps <= route.laps(job))
   for line in 0..2 {
     expect wheel.good[line] == perfect.count(garment => garment.line == line)
     expect wheel.good[line] + wheel.losses.count(loss => loss.line == line)

@@ -4,9 +4,9 @@ import ./job { Job, Station, Step }
 // A stop on a shirt's ride. Laps count from 1, and stations from 0.
 pub data Visit { lap: Int, station: Int }
 
-const loading = Visit { lap: 1, station: 0 }
+pub const loading = Visit { lap: 1, station: 0 }
 
-spec fn is_before(first: Visit, second: Visit) -> Bool {
+pub spec fn is_before(first: Visit, second: Visit) -> Bool {
   first.lap < second.lap or (first.lap == second.lap and first.station < second.station)
 }
 
@@ -15,16 +15,31 @@ spec fn does(stations: [Station], visit: Visit, step: Step) -> Bool {
 }
 
 // Whether a shirt that's worked on at these visits gets the first steps of its recipe, in order.
-spec fn follows_recipe(job: Job, visits: [Visit]) -> Bool {
+pub spec fn follows_recipe(job: Job, visits: [Visit]) -> Bool {
   visits.size <= job.recipe.size and every at in 0..visits.size {
     does(job.stations, visits[at], job.recipe[at])
       and is_before(if at == 0 { loading } else { visits[at - 1] }, visits[at])
   }
 }
 
+// Whether these visits give the whole recipe, and pass no station that could do the next step.
+pub spec fn misses_no_chance(job: Job, visits: [Visit]) -> Bool {
+  visits.size == job.recipe.size and follows_recipe(job, visits) and every at in 0..visits.size {
+    every other: Visit {
+      if does(job.stations, other, job.recipe[at])
+          and is_before(if at == 0 { loading } else { visits[at - 1] }, other) {
+        not is_before(other, visits[at])
+      }
+    }
+  }
+}
+
 // Returns the visit at which a shirt gets each step.
 pub fn route(job: Job) -> List<Visit> {
+  claim never panics
+  claim terminates
   claim result.size == job.recipe.size and follows_recipe(job, result)
+  claim misses_no_chance(job, result)
 
   // No other route gets to any step sooner, so none has fewer laps.
   claim every other: List<Visit> {
@@ -65,4 +80,8 @@ fn next_visit(stations: [Station], previous: Visit, step: Step) -> Visit {
   Visit { lap: previous.lap + 1, station }
 }
 
-pub fn laps(job: Job) -> Int { (route(job).last() else loading).lap }
+pub fn laps(job: Job) -> Int {
+  claim result == if route(job).last() is some(visit) { visit.lap } else { 1 }
+
+  (route(job).last() else loading).lap
+}

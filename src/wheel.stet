@@ -1,5 +1,6 @@
 // Keeps track of the shirts on the wheel, and decides what each station does to them.
 import ./job { Job, Step }
+import ./route { Visit, is_before }
 
 // What a station is told to do. A line is a position in the job's order, and so stands for a size.
 pub type Action = load(line: Size) | work(Step) | unload
@@ -13,7 +14,8 @@ pub data Shirt {
   number: Int,
   line: Size,
   received: List<Step> = [],
-  wet_seconds: Int = 0,  // how long it has stood still with its latest layer wet
+  wet_seconds: Int = 0,                 // how long it has stood still with its latest layer wet
+  lap: ProofOnly<Int> = proof_only(1),  // for the proofs
 }
 
 // A spoiled shirt has been counted as a loss, and is only waiting to be unloaded.
@@ -32,6 +34,10 @@ pub type Wheel {
   // For the proofs: the line that each shirt was loaded for, and the shirts that came off good.
   pub readonly loaded_lines: ProofOnly<List<Size>> = proof_only([]),
   pub readonly good_shirts: ProofOnly<List<Shirt>> = proof_only([]),
+
+  // For the proofs: the route that `plan` shows, and the stations that have acted in this cycle.
+  pub readonly plan: ProofOnly<List<Visit>>,
+  pub readonly acted: ProofOnly<List<Size>> = proof_only([]),
 }
   claim @pallets.size == @job.stations.size and @good.size == @job.order.size
 
@@ -71,6 +77,14 @@ pub type Wheel {
   }
   claim every shirt in @good_shirts { shirt.received == @job.recipe }
 
+  // Every shirt gets each step just where the plan says, and a good one rode the plan's laps.
+  claim @plan == route.route(@job) and route.misses_no_chance(@job, @plan)
+  claim every station, pallet in @pallets {
+    if pallet is :sound(shirt) { is_on_plan(@plan, shirt, station, @acted.has(station)) }
+  }
+
+  claim every shirt in @good_shirts { shirt.lap == (@plan.last() else route.loading).lap }
+
   // The job never changes, and what has happened is never rewritten.
   claim every method {
     @job == old @job
@@ -89,7 +103,32 @@ pub type Wheel {
     if pallet is :sound(shirt) { shirt.is_wet() or shirt.wet_seconds == 0 }
   }
 
+// Whether the shirt has had the steps that are planned up to this stop, and no others. One that has
+// had them all is still on the lap in which it got the last.
+spec fn is_on_plan(plan: [Visit], shirt: Shirt, station: Size, has_acted: Bool) -> Bool {
+  here = Visit { lap: shirt.lap, station }
+  done = shirt.received.size
+  latest = plan.get(done - 1) else route.loading
+  if plan.get(done) is some(next) {
+    not is_before(next, here) and if has_acted { latest == here } else { is_before(latest, here) }
+  } else {
+    here.lap == latest.lap
+  }
+}
+
 spec fn Shirt.is_wet(self) -> Bool { @received.last() is some(:print(_)) }
+
+// However else the stations might have been used, no shirt would have needed fewer laps than it has
+// begun. That goes for the good shirts, and for those still on the wheel.
+pub proof fn no_lap_is_wasted(wheel: Wheel, other: List<Visit>) {
+  require other.size == wheel.job.recipe.size and route.follows_recipe(wheel.job, other)
+
+  spec needed = (other.last() else route.loading).lap
+  claim every shirt in wheel.good_shirts { shirt.lap <= needed }
+  claim every pallet in wheel.pallets {
+    if pallet is :sound(shirt) { shirt.lap <= needed }
+  }
+}
 
 fn in_progress(pallets: [Pallet], line: Int) -> Int {
   pallets.count(pallet => pallet is :sound(shirt) and shirt.line == line)
@@ -101,10 +140,12 @@ pub fn Wheel.new(take job: Job) -> Wheel {
     and result.cycle == 1
     and not result.is_stopping
   claim result.seconds_stood == 0 and result.pallets.all(pallet => pallet is :bare)
+  claim result.acted.is_empty()
 
   pallets = List.filled(job.stations.size, Pallet.bare)
   good = List.filled(job.order.size, 0)
-  Wheel { job, pallets, good }
+  spec plan = route.route(job)
+  Wheel { job, pallets, good, plan: proof_only(plan) }
 }
 
 // Returns the first size that's short. A spoiled shirt makes its size short again, which is how it
@@ -127,6 +168,18 @@ pub fn Wheel.action_at(self, station: Size) -> Action? {
 
   claim if @is_stopping { result is not some(:load(_)) }
   claim if result is some(:work(step)) { @job.stations[station] == :work(step) }
+
+  // A station does a shirt's next step if it can, and only that. A shirt comes off as soon as it's
+  // finished or spoiled, and not before.
+  claim match @pallets[station] {
+    :sound(shirt) => if @job.recipe.get(shirt.received.size) is some(next) {
+      result == if @job.stations[station] == :work(next) { Action.work(next) } else { none }
+    } else {
+      result == if station == @pallets.size - 1 { Action.unload } else { none }
+    }
+    :spoiled => result == if station == @pallets.size - 1 { Action.unload } else { none }
+    :bare => result is none or (station == 0 and result is some(:load(_)))
+  }
 
   // Unless the press is stopping, a bare pallet at the loader gets a shirt while any size is short.
   claim if station == 0 and @pallets[0] is :bare and not @is_stopping {
@@ -154,6 +207,10 @@ spec fn Wheel.holds_finished(self, station: Int, line: Int) -> Bool {
 pub fn Wheel.record(edit self, station: Size, action: Action, fault: Cause?) {
   require station < @pallets.size
   proved require @action_at(station) == action
+  proved require not @acted.has(station)  // Otherwise one stop at a cooler could count as two.
+
+  claim @acted == old @acted + [station]
+  claim if action is :unload { @pallets[station] is :bare }
 
   // A shirt only counts as good if it's unloaded without a fault, and has had exactly its recipe.
   claim every line in 0..@good.size {
@@ -208,6 +265,7 @@ pub fn Wheel.record(edit self, station: Size, action: Action, fault: Cause?) {
     @losses == old @losses
   }
 
+  @acted = proof_only(@acted + [station])
   match action {
     :load(line) => {
       @loaded += 1
@@ -272,6 +330,8 @@ pub fn Wheel.stand(edit self) {
   claim every station in 0..@pallets.size { (old self).stands_as(station, @pallets[station]) }
   claim @seconds_stood == old @seconds_stood + 1 and @cycle == old @cycle
   claim @loaded == old @loaded and @good == old @good and @is_stopping == old @is_stopping
+  claim @acted == old @acted
+  claim if (old self).is_work_done() { @is_work_done() }
 
   // Each new loss says where its shirt stood, and which limit it passed.
   claim every at in old @losses.size..@losses.size {
@@ -334,17 +394,46 @@ pub fn Wheel.abandon(edit self) {
   for station in 0..@pallets.size { @spoil(station, :abandoned) }
 }
 
+// Whether no sound shirt is still waiting to be worked on or unloaded where it is.
+pub spec fn Wheel.is_work_done(self) -> Bool {
+  every station in 0..@pallets.size {
+    if @pallets[station] is :sound(_) and @action_at(station) is some(action) {
+      action is :work(_) and @acted.has(station)
+    }
+  }
+}
+
 // Moves each pallet on to the next station.
 pub fn Wheel.turn(edit self) {
-  claim @pallets[0] == (old @pallets)[@pallets.size - 1]
+  proved require @is_work_done()
+
+  claim @acted.is_empty()
+
+  // A shirt that goes past the unloader begins another lap.
+  claim match (old @pallets)[@pallets.size - 1] {
+    :sound(shirt) => @pallets[0] is :sound(later)
+      and later.lap == shirt.lap + 1
+      and identical(later, Shirt { ..shirt, lap: later.lap })
+    other => @pallets[0] == other
+  }
+
   claim @pallets[1..] == (old @pallets)[..@pallets.size - 1]
-  claim identical(self, Wheel { ..old self, pallets: @pallets, cycle: @cycle, seconds_stood: 0 })
+  claim identical(self, Wheel {
+    ..old self,
+    pallets: @pallets,
+    cycle: @cycle,
+    acted: @acted,
+    seconds_stood: 0,
+  })
+
   claim @cycle == old @cycle + 1
 
-  last = @pallets.remove(@pallets.size - 1)
+  var last = @pallets.remove(@pallets.size - 1)
+  if edit last is :sound(shirt) { shirt.lap = proof_only(shirt.lap + 1) }
   @pallets.insert(0, last)
   @cycle += 1
   @seconds_stood = 0
+  @acted = proof_only([])
 }
 
 pub fn Wheel.is_filled(self) -> Bool {
