@@ -41,6 +41,16 @@ pub fn Job.new(
   limits: Limits,
 ) -> Job {
   claim if succeeds { result.recipe == layers(inks) }
+  claim if succeeds {
+    result.stations == old stations and result.order == old order and result.limits == limits
+  }
+
+  // Only a job that the press can't do is refused.
+  claim succeeds
+    == (is_loop(old stations)
+      and inks.size > 0
+      and (old order).size > 0
+      and every step in layers(inks) { (old stations).has(:work(step)) })
 
   if not is_loop(stations) { fail Unworkable.bad_ends }
   if inks.is_empty() { fail Unworkable.no_inks }
