@@ -269,6 +269,31 @@ test "a pause that nobody can resume halts the press" with scenarios {
   })
 }
 
+test "a pause that nobody can resume halts the press, even after a stop" with scenarios {
+  with_carousel(() => {
+    process = start_long_order()
+    process.type_text("pause\nstop\n")
+    process.close_input()
+    expect process.wait_for_exit(1m) == 3 and process.stderr().contains("nobody can resume")
+  })
+}
+
+test "a pause in the last stroke, or one before a halt, isn't blamed on the input" with scenarios {
+  with_carousel(() => {
+    sim.set_max_delay(0ms)
+    write_file("small.job", one_lap_job("size M 3"))
+    process = start_command("run small.job --speed 1")
+    wait(38s)
+    process.type_text("pause\n")
+    if each(false, true) {
+      process.type_text("halt\n")
+      process.close_input()
+    }
+
+    expect process.wait_for_exit(1m) == 0 and not process.stderr().contains("nobody can resume")
+  })
+}
+
 test "watch shows each cycle" with scenarios {
   with_carousel(() => {
     write_file("small.job", one_lap_job("size M 2"))
@@ -284,5 +309,59 @@ test "watch shows each cycle" with scenarios {
           7  .       .          .       .       off
       Order filled after 7 cycles.
       """)
+  })
+}
+
+// The operator's part in a run. Each step is followed by a wait of some seconds.
+type Deed = pause | resume | stop | halt | terminate
+type Moments = u8 where it <= 20
+type Shift = List<(Deed, Moments)> where it.size <= 8
+
+// What the watched output has shown so far.
+data Seen { cycles: Int, shirts: Int }
+
+fn seen(process: HostProcess) -> Seen {
+  text = process.stdout()
+  rows = text.lines().filter(line => line.words().first()?.to_int() is not none)
+  Seen { cycles: rows.size, shirts: rows.count(row => row.words().get(1) != ".") }
+}
+
+test "whatever the operator does, the press obeys" (shift: Shift) with scenarios {
+  with_carousel(() => {
+    sim.set_max_delay(0ms)
+    write_file("endless.job", one_lap_job("size M 1000000\nlimit wet 9999\nlimit heat 9999"))
+    process = start_command("run endless.job --speed 1 --watch")
+    wait(500ms)
+
+    // A stroke that's under way may end after a command, and so show one more row.
+    var is_paused = false, is_halted = false
+    var most_cycles: Int? = none, most_shirts: Int? = none
+    for (deed, seconds) in shift + [(Deed.stop, Moments(0))] {
+      if process.exit_code() is not none { break }
+      now = seen(process)
+      if deed is :terminate { process.signal(:term) } else { process.type_text("{deed.name}\n") }
+      match deed {
+        :pause => is_paused = true
+        :resume => is_paused = false
+        :halt => is_halted = true
+        :stop | :terminate => most_shirts = most_shirts else now.shirts + 1
+      }
+
+      most_cycles = if is_paused or is_halted { most_cycles else now.cycles + 1 } else { none }
+      wait(1s * Int(seconds) + 1ms)
+      if most_cycles is some(most) { expect seen(process).cycles <= most }
+    }
+
+    if process.exit_code() is none { process.type_text("resume\n") }
+    exit_code = process.wait_for_exit(2m)
+    end = seen(process)
+    if most_shirts is some(most) { expect end.shirts <= most }
+    if exit_code == 3 {
+      expect is_halted and process.stdout().contains("Halted by the operator")
+    } else {
+      // A halt only comes too late during the very last stroke.
+      expect exit_code == 1 and (not is_halted or end.cycles == most_cycles)
+      expect process.stdout().words().list().join(" ").contains("total 1000000 {end.shirts} 0 ")
+    }
   })
 }
