@@ -32,6 +32,7 @@ test mistake_in {
   "size L many"       => :bad_size
   "limit jam 0"       => none
   "limit jam -1"      => :bad_limit
+  "limit wet soon"    => :bad_limit
   "limit fun 5"       => :bad_limit
   "size M 2"          => :repeated_size
   "size \u{1b}[2J 1"  => :control_character

@@ -62,6 +62,10 @@ test "a cycle takes as long as its slowest station, and not all of them together
 
     // The cycles take 4, 4, 6, 6, 6, 5 and 2 s, and there are six turns of 1 s between them.
     expect (Clock.monotonic() - started).seconds() == 39
+
+    // By default, it's 100 times as fast.
+    process = start_command("run small.job")
+    expect process.wait_for_exit(380ms) is none and process.wait_for_exit(40ms) == 0
   })
 }
 
@@ -113,6 +117,69 @@ test "random faults are the same at any speed" with scenarios {
     slow = run_command("run team.job --fault-percent 5 --seed 3 --speed 1")
     expect slow.exit_code == 0 and slow.stdout.contains("station fault")
     expect run_command("run team.job --fault-percent 5 --seed 3 --speed 1000000") == slow
+  })
+}
+
+test "random faults follow the seed and the rate that are given" with scenarios {
+  with_carousel(() => {
+    write_file("small.job", one_lap_job("size M 100"))
+    first = run_command("run small.job --fault-percent 10").stdout
+    expect run_command("run small.job --fault-percent 10 --seed 2").stdout != first
+
+    // A shirt survives its five firings 59% of the time, so 100 good ones cost about 69 losses.
+    expect 48 <= first.count("station fault") <= 90
+  })
+}
+
+// How long a run of one shirt takes at real speed, beyond the 24 s that it takes with no mishaps.
+fn delay_from(options: Str) -> Duration {
+  sim.set_max_delay(0ms)
+  write_file("one.job", one_lap_job("size M 1\nlimit heat 99"))
+  started = Clock.monotonic()
+  expect run_command("run one.job --speed 1 {options}").exit_code == 0
+  Clock.monotonic() - started - 24s
+}
+
+test "each pause and jam holds the press for as long as it says" with scenarios {
+  with_carousel(() => {
+    (options, seconds) = each(
+      ("--jam 2:5:7", 7),
+      ("--jam 2:1:7 --jam 2:4:9", 9),
+      ("--jam 2:1:7 --jam 3:1:9", 16),
+      ("--pause 2:7 --pause 3:9", 16),
+      ("--pause 2:7 --pause 2:9", 9),
+      ("--pause 2:7 --jam 2:1:9", 16),
+    )
+
+    expect delay_from(options).seconds() == seconds
+  })
+}
+
+test "a jam is timed afresh in a cycle in which no station fires" with scenarios {
+  with_carousel(() => {
+    // The only shirt is riding past the empty station in cycle 7.
+    write_file("one.job", "{team_shirts.utf8_lossy().cut_text("size S").0}size M 1\nlimit jam 8")
+    expect run_command("run one.job --jam 6:1:8 --jam 7:2:9").stdout
+      .contains("Halted by a jam at station 2 (print white) after 7 cycles.")
+  })
+}
+
+test "a pause doesn't run at more than 1,000 times real time" with scenarios {
+  with_carousel(() => {
+    sim.set_max_delay(0ms)
+    process = start_command("run team.job --speed 1000000 --pause 1:2000")
+    expect process.wait_for_exit(1900ms) is none and process.wait_for_exit(1s) == 0
+  })
+}
+
+test "suspending the program doesn't make its stations look silent" with scenarios {
+  with_carousel(() => {
+    process = start_long_order()
+    wait(1s * each(0..8))
+    process.signal(:stop)
+    wait(5m)
+    process.signal(:cont)
+    expect process.wait_for_exit(10m) == 0 and process.stdout().contains("No shirts were lost.")
   })
 }
 
@@ -363,5 +430,12 @@ test "whatever the operator does, the press obeys" (shift: Shift) with scenarios
       expect exit_code == 1 and (not is_halted or end.cycles == most_cycles)
       expect process.stdout().words().list().join(" ").contains("total 1000000 {end.shirts} 0 ")
     }
+  })
+}
+
+test "watch marks only the shirts that were worked on" with scenarios {
+  with_carousel(() => {
+    expect run_command("run team.job --watch").stdout.lines()[7].words().list()
+      == ["6", "#6*", "#5*", "#4*", "#3*", "#2*", "#1", ".", "."]
   })
 }
