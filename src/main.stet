@@ -41,6 +41,9 @@ RunOptions is cli.Cli {
   stop as "--stop CYCLE"
 }
 
+// The controller's claims cover everything that the program tells the press.
+claim never uses Press except [drive.drive]
+
 // Nothing in the program can turn the wheel without first asking every station.
 claim never uses Press.turn except [drive.turn_if_clear]
 
