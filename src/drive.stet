@@ -121,6 +121,7 @@ fn run_cycles(edit wheel: Wheel) {
     invariant wheel.is_stopping or not was_stop_ordered()
 
     obey_panel(edit wheel)
+    prove is_panel_fresh()  // Without this, the proof needs a long search.
     fire_stations(edit wheel)
     if wheel.is_finished() { return }
     turn_when_clear(edit wheel)
@@ -134,6 +135,10 @@ fn obey_panel(edit wheel: Wheel) {
   }
 
   claim if succeeds { may_move() and is_press_answering() }
+  claim if succeeds {
+    after Press.stand() returned _ { Panel.orders called }
+  }
+
   claim if fails halt { is_reason(halt) }
   claim wheel.cycle == (old wheel).cycle and wheel.acted == (old wheel).acted
   claim if (old wheel).is_work_done() { wheel.is_work_done() }
@@ -193,17 +198,6 @@ fn fire_stations(edit wheel: Wheel) {
 
   // The loader comes first, since a loss at another station could change which size is next.
   for station, planned in actions {
-    invariant wheel.job == (old wheel).job
-    invariant every other: Size {
-      wheel.acted.has(other) == (other < station and actions[other] is not none)
-    }
-
-    invariant every other in 0..station {
-      actions[other] is not none
-        or wheel.pallets[other] is not :sound(_)
-        or wheel.action_at(other) is none
-    }
-
     invariant every later in station..actions.size { wheel.action_at(later) == actions[later] }
     invariant every other in 0..actions.size {
       Wheel.record(station: other).calls.size
