@@ -260,12 +260,17 @@ fn turn_when_clear(edit wheel: Wheel) {
   claim succeeds == (Press.turn returned :turned) and Press.turn.calls.size <= 1
   claim wheel.cycle == (old wheel).cycle + if succeeds { 1 } else { 0 }
 
-  // A jam only halts the press once it has had the time that the job allows.
-  claim if fails :jammed(_) { Press.stand.calls.size >= wheel.job.limits.jam }
+  // A jam only halts the press once it has had the time that the job allows. Counting the tries
+  // keeps a pause from making up that time.
+  claim if fails :jammed(_) {
+    Press.stand.calls.size >= wheel.job.limits.jam
+      and turn_if_clear.calls.size == wheel.job.limits.jam + 1
+  }
 
   var jammed_seconds = 0
   loop {
     invariant is_press_answering() and wheel.is_work_done()
+    invariant turn_if_clear.calls.size == jammed_seconds <= wheel.job.limits.jam
 
     obey_panel(edit wheel)
     :blocked(station) = turn_if_clear(wheel) else break
