@@ -59,13 +59,22 @@ Cycles and stations count from 1. Seconds are on the press's clock, so at the de
 It exits with 0 if the order was filled, 1 if it stopped short, 2 for a bad job or option, and 3 if the press halted.
 
 ## What's proved
-- The wheel is only turned right after every station has confirmed that it's clear, with none fired in between.
-- A shirt only counts as good if its record has each layer exactly once and in order, each followed by its drying and cooling. A station is only told to do the step that's next for its shirt.
-- Once the controller has seen a stop, it loads nothing. Unless it halts, a run doesn't end with a shirt on the wheel.
-- Nothing is fired or turned while the panel's latest word is pause or halt.
-- At the end, the good shirts and the losses add up to the number loaded. No size gets more than was ordered, and "Order filled" means exactly as many.
-- No route through the stations has fewer laps than the one that `plan` shows.
+The numbers are those of the rules in NOTES.md. The proofs are about the controller, for any job, and any answers from the press and the panel. They take the press at its word: that a station which says "done" did the work, and that one which says "clear" is clear.
+
+1. The wheel is only turned right after every station has confirmed that it's clear, with none fired in between. It's never turned again once a station has failed to answer.
+2. A shirt only counts as good if its record has each layer exactly once and in order, each followed by its drying and cooling.
+   - In each cycle, a station with work is fired once, for the step that's next for its shirt. Its own answer is recorded, once, and anything but "done" spoils the shirt. The record of the wheel turns just when the press says that the real one has.
+   - A standstill spoils just the shirts that pass the wet or the heat limit. It changes no other shirt's record, number or size. Time here is the seconds that the controller has told the press to stand.
+3. The panel keeps a stop for good, whatever is pushed next. Once the controller has seen it, it loads nothing, and the other stations go on as before. Unless it halts, a run doesn't end with a shirt on the wheel.
+4. At the end, each shirt that was loaded is either good or in the list of losses, exactly once, in the size that it was loaded in. A loss has the cycle, the station and the cause, and is never changed. Printing the list is only tested.
+5. No size gets more than was ordered, and "Order filled" means exactly as many. Until a stop, a bare pallet at the loader gets a shirt while any size is short. A run only ends short after a stop, a halt, a jam that outlasts its limit, a silent station or a failure of the wheel. That a run ends at all is only tested.
+6. No route through the stations has fewer laps than the one that `plan` works out. In a run, each shirt that isn't spoiled gets each step just where that route says, and each good one rode exactly its laps. A finished or spoiled shirt comes off at the unloader's next stroke.
+7. The panel keeps a halt for good, and a typed pause until `resume` is typed. No signal lifts one. The controller reads the panel again after each stroke, turn and second of standing, and fires or turns nothing if it says pause or halt. A command that comes just after that reading takes effect when the stroke or the turn has ended.
 
 ## What's only tested
-- That the records match the garments, that the wheel waits for work in progress, that shirts take the planned laps, which shirts a pause or a jam spoils, and that a run ends. The controller is run on generated jobs, against a second press that keeps its own record of each garment. It's also run with lost and late commands, and with the operator racing the stations.
-- Reading the job and the options, turning typing and signals into the panel's orders, the simulated press, and the printed text.
+- That the records match the garments, that a run ends, and that a spoiled shirt rides no more laps than a good one. The controller is run on generated jobs, against a second press that keeps its own record of each garment, and of when and how it was damaged. It's also run with lost and late commands, and with the operator racing the stations.
+- That typing and signals reach the panel. The whole command is run against a generated operator.
+- The printed text. The report is read back and compared with the controller's account.
+- Reading the job and the options, the order in which sizes are loaded, and the simulated press.
+
+No rule rests on a check at run time. Some indexes and counters are checked there, and one that failed would end the program.
