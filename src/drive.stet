@@ -130,8 +130,9 @@ fn run_cycles(edit wheel: Wheel) {
 
 // Returns once the operator lets the press move.
 fn obey_panel(edit wheel: Wheel) {
-  claim before Panel.orders(_, seconds_stood) {
-    seconds_stood == (old wheel).seconds_stood + Press.stand.calls.size
+  claim before Panel.orders(cycle, seconds_stood) {
+    cycle == (old wheel).cycle
+      and seconds_stood == (old wheel).seconds_stood + Press.stand.calls.size
   }
 
   claim if succeeds { may_move() and is_press_answering() }
@@ -189,6 +190,8 @@ fn fire_stations(edit wheel: Wheel) {
 
   claim if succeeds { is_press_answering() }
   claim if fails halt { is_reason(halt) }
+  claim wheel.job == (old wheel).job and wheel.cycle == (old wheel).cycle
+  claim wheel.is_stopping == (old wheel).is_stopping
 
   // What's recorded is what that station was told to do, and what it answered.
   claim before Wheel.record(_, station, action, fault) { is_answer(station, action, fault) }
@@ -251,6 +254,7 @@ fn turn_when_clear(edit wheel: Wheel) {
   proved require wheel.is_work_done()
 
   claim before Press.turn() { may_move() and is_panel_fresh() and is_press_answering() }
+  claim before Panel.orders(cycle, _) { cycle == (old wheel).cycle and Press.turn.calls.size == 0 }
   claim if succeeds { is_press_answering() and wheel.acted.is_empty() }
   claim if fails halt { is_reason(halt) }
   claim if succeeds and ((old wheel).is_stopping or was_stop_ordered()) { wheel.is_stopping }
