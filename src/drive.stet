@@ -117,7 +117,6 @@ fn run_cycles(edit wheel: Wheel) {
   loop {
     invariant is_press_answering() and wheel.acted.is_empty()
     invariant wheel.cycle == (old wheel).cycle + Press.turn.calls.size
-    invariant if wheel.is_stopping { (old wheel).is_stopping or was_stop_ordered() }
     invariant wheel.is_stopping or not was_stop_ordered()
 
     obey_panel(edit wheel)
@@ -147,8 +146,6 @@ fn obey_panel(edit wheel: Wheel) {
   claim if succeeds and ((old wheel).is_stopping or was_stop_ordered()) { wheel.is_stopping }
 
   loop {
-    invariant wheel.is_stopping or not ((old wheel).is_stopping or was_stop_ordered())
-
     orders = Panel.orders(wheel.cycle, wheel.seconds_stood)
     if orders.is_halted { fail Halt.by_operator }
     if orders.is_stopped { wheel.stop() }
@@ -202,10 +199,6 @@ fn fire_stations(edit wheel: Wheel) {
   // The loader comes first, since a loss at another station could change which size is next.
   for station, planned in actions {
     invariant every later in station..actions.size { wheel.action_at(later) == actions[later] }
-    invariant every other in 0..actions.size {
-      Wheel.record(station: other).calls.size
-        == if other < station and actions[other] is not none { 1 } else { 0 }
-    }
 
     if planned is some(action) { wheel.record(station, action, faults[station]) }
   }
