@@ -105,9 +105,19 @@ fn run(job: Job, options: RunOptions) -> u8 {
     sockets.receive_signals([:int, :term, :hup], signals => {
       Console.print(report.laps_line(job))
       var wheel = Wheel.new(job)
-      ending = tasks.cancel_when(() => drive.drive(edit wheel), () => operator.listen(signals))
+      ending = operate(edit wheel, signals)
       Console.print(report.summary(wheel, ending))
       exit_code(ending)
     })
   }
+}
+
+// Runs the press, and listens to the operator until that's over.
+fn operate(edit wheel: Wheel, signals: sockets.SignalQueue) -> Ending {
+  proved require wheel.acted.is_empty()
+
+  // An ordinary print holds up every task until it's read, and the operator would go unheard.
+  claim never uses Stdout except [io.write_stdout]
+
+  tasks.cancel_when(() => drive.drive(edit wheel), () => operator.listen(signals))
 }
