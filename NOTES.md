@@ -24,6 +24,7 @@ SPEC.md is silent on these. Each says what the program does until the owner deci
 - Time spent paused doesn't count toward the jam limit.
 - If a station or the wheel doesn't answer within a minute, the press halts. The command isn't sent again, since it may have been carried out.
 - If the input ends during a typed pause, the press halts, since nobody can resume. Otherwise the end of the input changes nothing.
+- If the reader of `--watch` falls behind, the press waits for it, and still takes commands. If that output is closed or can't be written, the press makes a normal stop.
 - `resume` doesn't cut short a `--pause`. Two that are given for one cycle overlap.
 - A pause or a jam runs at most 1,000 times as fast as real time, whatever the speed.
 - `--fault-percent` goes up to 99, since at 100 no order could be filled.

@@ -56,7 +56,7 @@ Cycles and stations count from 1. Seconds are on the press's clock, so at the de
 | `--jam CYCLE:STATION:SECONDS` | Keeps the station from clearing for that long. |
 | `--pause CYCLE:SECONDS`, `--stop CYCLE` | Pauses, or makes a normal stop, at the start of that cycle. |
 
-It exits with 0 if the order was filled, 1 if it stopped short, 2 for a bad job or option, and 3 if the press halted.
+It exits with 0 if the order was filled, 1 if it stopped short, 2 for a bad job or option, and 3 if the press halted. If the report can't be written, the code may be 141 for a closed pipe, or 101, and is never 0.
 
 ## What's proved
 The numbers are those of the rules in NOTES.md. The proofs are about the controller, for any job, and any answers from the press and the panel. They take the press at its word: that a station which says "done" did the work, and that one which says "clear" is clear.

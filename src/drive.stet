@@ -10,9 +10,10 @@ pub type Halt = jammed(station: Size) | silent_station(station: Size) | wheel_fa
 
 pub type Ending = filled | stopped | halted(Halt)
 
-// Is told what each station did, once in each cycle, when all have finished.
+// Is told what each station did, once in each cycle, when all have finished. The press waits for
+// it.
 pub port Display {
-  show(wheel: Wheel, actions: [Action?])
+  show(wheel: Wheel, actions: [Action?]) within forever -> shown
 }
 
 spec fn was_stop_ordered() -> Bool {
@@ -73,7 +74,9 @@ pub fn drive(edit wheel: Wheel) -> Ending {
   // That answer isn't an old one: the panel is read again after each wait.
   claim before Press.fire(_, _, _) { is_panel_fresh() }
   claim before Press.turn() {
-    is_panel_fresh() and after Press.fire(_, _, _) returned _ { Panel.orders called }
+    is_panel_fresh()
+      and after Press.fire(_, _, _) returned _ { Panel.orders called }
+      and after Display.show(_, _) returned _ { Panel.orders called }
   }
 
   // The wheel never turns while a station that didn't answer may still be at work.
@@ -203,7 +206,7 @@ fn fire_stations(edit wheel: Wheel) {
     if planned is some(action) { wheel.record(station, action, faults[station]) }
   }
 
-  Display.show(wheel, actions)
+  _ = Display.show(wheel, actions)
 
   // The command may yet be carried out, even after the station has said that it's clear.
   if faults.find(:no_answer) is some(station) { fail Halt.silent_station(station) }

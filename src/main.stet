@@ -56,9 +56,14 @@ claim never uses Wheel.turn except [drive.turn_when_clear]
 claim never uses Wheel.stand except [drive.stand]
 claim never uses Press.stand except [drive.stand]
 
-// Only the operator pushes buttons, by typing or by a signal.
+// Only the operator pushes buttons: by typing, by a signal, or by ceasing to watch.
 claim never uses Panel.push except [operator.push]
-claim never uses operator.push except [operator.listen_to_input, operator.listen_to_signals]
+
+claim never uses operator.push except [
+  operator.listen_to_input,
+  operator.listen_to_signals,
+  operator.stop_for_lost_output,
+]
 
 const exit_bad_input: u8 = 2
 

@@ -379,6 +379,21 @@ test "watch shows each cycle" with scenarios {
   })
 }
 
+test "losing the watched output makes a normal stop" with scenarios {
+  with_carousel(() => {
+    sim.set_max_delay(0ms)
+    write_file("endless.job", one_lap_job("size M 1000000"))
+    process = start_command("run endless.job --speed 1 --watch")
+    wait(12s)
+    process.close_output()
+
+    // The third shirt is being loaded, and comes off 39 s after the start.
+    expect process.wait_for_exit(26s) is none and process.wait_for_exit(2s) is not none
+    expect process.stderr().count("can't show the wheel") == 1
+    expect process.stderr().contains("stopping")
+  })
+}
+
 // The operator's part in a run. Each step is followed by a wait of some seconds.
 type Deed = pause | resume | stop | halt | terminate
 type Moments = u8 where it <= 20

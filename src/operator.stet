@@ -59,6 +59,14 @@ fn listen_to_signals(signals: sockets.SignalQueue) {
   }
 }
 
+// Nobody would learn what became of any more shirts, so only those on the wheel are finished.
+pub fn stop_for_lost_output(error: io.Error) {
+  claim before Panel.push(button) { button is :stop }
+
+  io.print_error("carousel: can't show the wheel any more: {error}")
+  push(:stop)
+}
+
 fn push(button: Button) {
   // The operator isn't told that a button has been pushed until it has.
   claim before Panel.push(pushed) { pushed == button }
