@@ -155,11 +155,23 @@ test "each pause and jam holds the press for as long as it says" with scenarios 
   })
 }
 
+// No station fires in most of this job's 24 cycles, such as the seventh.
+fn one_team_shirt(limits: Str) -> Text {
+  "{team_shirts.utf8_lossy().cut_text("size S").0}size M 1\n{limits}"
+}
+
 test "a jam is timed afresh in a cycle in which no station fires" with scenarios {
   with_carousel(() => {
-    // The only shirt is riding past the empty station in cycle 7.
-    write_file("one.job", "{team_shirts.utf8_lossy().cut_text("size S").0}size M 1\nlimit jam 8")
+    write_file("one.job", one_team_shirt("limit jam 8"))
     expect run_command("run one.job --jam 6:1:8 --jam 7:2:9").stdout
+      .contains("Halted by a jam at station 2 (print white) after 7 cycles.")
+  })
+}
+
+test "a pause doesn't use up a jam, even in a cycle in which no station fires" with scenarios {
+  with_carousel(() => {
+    write_file("one.job", one_team_shirt("limit jam 8"))
+    expect run_command("run one.job --pause 7:5 --jam 7:2:9").stdout
       .contains("Halted by a jam at station 2 (print white) after 7 cycles.")
   })
 }
