@@ -176,6 +176,44 @@ test "a pause doesn't use up a jam, even in a cycle in which no station fires" w
   })
 }
 
+// A pause and a jam in one cycle. Either may last no time at all.
+data Holdup { cycle: TurningCycle, station: StationNumber, pause: Moments, jam: Moments }
+type TurningCycle = Int where 1 <= it <= 23
+type StationNumber = Int where 1 <= it <= 8
+type Holdups = List<Holdup> where it.size <= 4
+
+fn timed_run(arguments: Str) -> (CommandResult, Duration) {
+  started = Clock.monotonic()
+  done = run_command(arguments)
+  (done, Clock.monotonic() - started)
+}
+
+test "any cycle is held for its longest pause, then its longest jam" (holdups: Holdups)
+    with scenarios {
+  with_carousel(() => {
+    sim.set_max_delay(0ms)
+    write_file("one.job", one_team_shirt("limit jam 15\nlimit wet 9999\nlimit heat 9999"))
+    options = holdups.map(held => {
+      " --pause {held.cycle}:{held.pause} --jam {held.cycle}:{held.station}:{held.jam}"
+    })
+
+    (done, time) = timed_run("run one.job --speed 1{options.join("")}")
+    if holdups.filter(held => held.jam > 15).min_by(held => held.cycle) is some(fatal) {
+      expect done.exit_code == 3 and done.stdout.contains("after {fatal.cycle.with_noun("cycle")}.")
+      return
+    }
+
+    var (unheld, expected) = timed_run("run one.job --speed 1")
+    for cycle in 1..=23 {
+      now = holdups.filter(held => held.cycle == cycle)
+      expected += 1s * Int(now.map(held => held.pause).max() else 0)
+      expected += 1s * Int(now.map(held => held.jam).max() else 0)
+    }
+
+    expect done == unheld and time.seconds() == expected.seconds()
+  })
+}
+
 test "a pause doesn't run at more than 1,000 times real time" with scenarios {
   with_carousel(() => {
     sim.set_max_delay(0ms)
