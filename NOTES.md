@@ -21,7 +21,7 @@ SPEC.md is silent on these. Each says what the program does until the owner deci
 - Any fault spoils its shirt, even at the loader, a cooler or the unloader. A spoiled shirt gets no more work, and comes off when it next reaches the unloader.
 - A shirt that's spoiled during a normal stop isn't replaced. A stop can't be called off. If the order is filled anyway, it counts as filled.
 - Only standing still counts toward the wet and heat limits, and riding doesn't. A heater stays hot while the press stands, even if it wasn't fired.
-- Time spent paused doesn't count toward the jam limit.
+- A `--jam` begins when the press first tries to turn in that cycle. It may clear during a later pause, but time spent paused doesn't count toward the jam limit.
 - If a station or the wheel doesn't answer within a minute, the press halts. The command isn't sent again, since it may have been carried out.
 - If the input ends during a typed pause, the press halts, since nobody can resume. Otherwise the end of the input changes nothing.
 - If the reader of `--watch` falls behind, the press waits for it, and still takes commands. If that output is closed or can't be written, the press makes a normal stop.

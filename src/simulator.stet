@@ -17,16 +17,20 @@ table work_time(action: Action) -> Duration {
   :unload          => 2s
 }
 
-// Counts the seconds that the press has stood since anything last moved. Jams are timed by it.
-type Stopwatch { seconds: Int = 0 }
+// Times the jams. It counts the seconds that the press has stood since it was first asked, in this
+// cycle, whether a station is clear.
+type Stopwatch { cycle: Int? = none, seconds: Int = 0 }
 
-pub shared port Standstill = Stopwatch { reset, tick, elapsed }
+pub shared port Standstill = Stopwatch { tick, elapsed_in }
 
 default Standstill = Stopwatch {}
 
-fn Stopwatch.reset(edit self) { @seconds = 0 }
 fn Stopwatch.tick(edit self) { @seconds += 1 }
-fn Stopwatch.elapsed(self) -> Int { @seconds }
+
+fn Stopwatch.elapsed_in(edit self, cycle: Int) -> Int {
+  if @cycle != cycle { self = Stopwatch { cycle } }
+  @seconds
+}
 
 pub data Simulator { speed: Speed, mishaps: Mishaps }
 
@@ -36,17 +40,15 @@ fn spend(time: Duration) { _ = tasks.uncanceled(forever, () => tasks.sleep(time)
 
 pub Simulator is Press {
   fn fire(self, cycle: Int, station: Size, action: Action) -> Press.fire {
-    Standstill.reset()
     spend(work_time(action) / @speed)
     if @mishaps.is_fault(cycle, station) { :fault } else { :done }
   }
 
   fn is_clear(self, cycle: Int, station: Size) -> Bool {
-    not @mishaps.is_jammed(cycle, station, Standstill.elapsed())
+    not @mishaps.is_jammed(cycle, station, Standstill.elapsed_in(cycle))
   }
 
   fn turn(self) -> Press.turn {
-    Standstill.reset()
     spend(turn_time / @speed)
     :turned
   }
