@@ -30,6 +30,10 @@ spec fn is_panel_fresh() -> Bool {
     and after Press.stand() returned _ { Panel.orders called }
 }
 
+spec fn is_panel_read_since_shown() -> Bool {
+  after Display.show(_, _) returned _ { Panel.orders called }
+}
+
 // Whether the wheel has turned, and every station has answered, each time that it was told to.
 spec fn is_press_answering() -> Bool {
   every Press.turn() returned answer { answer is :turned }
@@ -53,7 +57,7 @@ spec fn is_reason(halt: Halt) -> Bool {
 }
 
 // Runs the press until the wheel is finished or the press halts.
-pub fn drive(edit wheel: Wheel) -> Ending {
+pub fn drive(edit wheel: Wheel) -> Ending uses Press, Panel, Display, tasks {
   proved require wheel.acted.is_empty()  // It starts at the beginning of a cycle.
 
   claim never uses Press.turn except [turn_if_clear]
@@ -72,12 +76,15 @@ pub fn drive(edit wheel: Wheel) -> Ending {
   claim before Press.turn() { may_move() }
 
   // That answer isn't an old one: the panel is read again after each wait.
-  claim before Press.fire(_, _, _) { is_panel_fresh() }
+  claim before Press.fire(_, _, _) { is_panel_fresh() and is_panel_read_since_shown() }
   claim before Press.turn() {
     is_panel_fresh()
+      and is_panel_read_since_shown()
       and after Press.fire(_, _, _) returned _ { Panel.orders called }
-      and after Display.show(_, _) returned _ { Panel.orders called }
   }
+
+  // Those are its only waits.
+  claim never uses tasks except [Press, Display, tasks.map_index]
 
   // The wheel never turns while a station that didn't answer may still be at work.
   claim before Press.turn() { is_press_answering() }
@@ -294,10 +301,12 @@ fn stand(edit wheel: Wheel) {
 type Attempt = turned | blocked(station: Size)
 
 // Asks the stations that weren't fired too, since something may have fallen into one.
-fn turn_if_clear(wheel: Wheel) -> Attempt {
-  // Every station has just confirmed that it's clear, and none has been fired since.
+fn turn_if_clear(wheel: Wheel) -> Attempt uses Press.is_clear, Press.turn {
+  // Every station has just confirmed that it's clear. Nothing has fired or waited since.
   claim before Press.turn() {
-    every station in 0..wheel.job.stations.size { last Press.is_clear(_, station) returned true }
+    every station in 0..wheel.job.stations.size {
+      last Press.is_clear(wheel.cycle, station) returned true
+    }
   }
 
   claim never uses Press.fire
