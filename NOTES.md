@@ -3,9 +3,13 @@
 ## Open questions
 SPEC.md is silent on these. Each says what the program does until the owner decides.
 - **How is cooling measured?** In stops at a cooling station. Riding past other stations doesn't count.
+- **Does a heater undo cooling?** No. A cooled shirt can stand under a hot heater for up to the heat limit, get its next color straight afterward, and count as good. The alternative is to cool it again, or to spoil it.
 - **Which shirts does a pause spoil?** Those with wet ink and those under a heater, each after a time that the job sets. A wait for a jam counts the same as a pause.
 - **Does a normal stop lift a pause?** No. Someone may have a hand in the press, so it stays still until it's resumed.
 - **Is there a limit on replacements?** No. Blanks never run out, so an order that keeps failing runs until it's stopped.
+- **Does a fault at the unloader leave the shirt on its pallet?** No. The shirt is lost, and the pallet is taken to be bare, so the next one is loaded onto it. The alternative is to halt until someone has looked.
+- **When should the press say "paused"?** As soon as it's typed, while a stroke or a turn may still have seconds to run. Nothing says when the press is still. The alternative is a second notice.
+- **Should the order go on if the `--watch` output is lost?** No. If it's closed or can't be written, the press makes a normal stop, since the report would be lost too.
 
 ## Rules that must always hold
 1. The wheel never turns until every station has confirmed that it's clear.
@@ -24,7 +28,7 @@ SPEC.md is silent on these. Each says what the program does until the owner deci
 - A `--jam` begins when the press first tries to turn in that cycle. It may clear during a later pause, but time spent paused doesn't count toward the jam limit.
 - If a station or the wheel doesn't answer within a minute, the press halts. The command isn't sent again, since it may have been carried out.
 - If the input ends during a typed pause, the press halts, since nobody can resume. Otherwise the end of the input changes nothing.
-- If the reader of `--watch` falls behind, the press waits for it, and still takes commands. If that output is closed or can't be written, the press makes a normal stop.
+- If the reader of `--watch` falls behind, the press waits for it, and still takes commands. That wait doesn't count toward any limit, and nor does time spent suspended, as by Ctrl-Z.
 - `resume` doesn't cut short a `--pause`. Two that are given for one cycle overlap.
 - A pause or a jam runs at most 1,000 times as fast as real time, whatever the speed.
 - `--fault-percent` goes up to 99, since at 100 no order could be filled.

@@ -45,6 +45,8 @@ Type one of these, and Enter. A station that is at work always ends its stroke f
 | `stop` | A normal stop: loads nothing new, and finishes the shirts on the wheel. So do Ctrl-C, SIGTERM and SIGHUP. |
 | `halt` | Ends the run, and loses the shirts on the wheel. So does a second Ctrl-C. |
 
+A command can be late in two cases. If the program is suspended, it may load one more shirt before it hears a signal that was sent meanwhile. And while a notice can't be written, because standard error is full or the terminal is frozen, later commands wait, and two Ctrl-Cs among them count as one.
+
 Cycles and stations count from 1. Seconds are on the press's clock, so at the default speed, a pause of one real second is about 100 of them.
 
 | Option | Effect |
@@ -59,9 +61,9 @@ Cycles and stations count from 1. Seconds are on the press's clock, so at the de
 It exits with 0 if the order was filled, 1 if it stopped short, 2 for a bad job or option, and 3 if the press halted. If the report can't be written, the code may be 141 for a closed pipe, or 101, and is never 0.
 
 ## What's proved
-The numbers are those of the rules in NOTES.md. The proofs are about the controller, for any job, and any answers from the press and the panel. They take the press at its word: that a station which says "done" did the work, and that one which says "clear" is clear.
+The numbers are those of the rules in NOTES.md. The proofs are about the controller, for any job, and any answers from the press and the panel. They take the press at its word: that a station which says "done" did the work, and that one which says "clear" is clear. They also assume that the unloader takes its shirt off even when it reports a fault.
 
-1. The wheel is only turned right after every station has confirmed that it's clear, with none fired in between. It's never turned again once a station has failed to answer.
+1. The wheel is only turned right after every station has confirmed that it's clear, with no firing or waiting in between. It's never turned again once a station has failed to answer.
 2. A shirt only counts as good if its record has each layer exactly once and in order, each followed by its drying and cooling.
    - In each cycle, a station with work is fired once, for the step that's next for its shirt. Its own answer is recorded, once, and anything but "done" spoils the shirt. The record of the wheel turns just when the press says that the real one has.
    - A standstill spoils just the shirts that pass the wet or the heat limit. It changes no other shirt's record, number or size. Time here is the seconds that the controller has told the press to stand.
@@ -69,11 +71,11 @@ The numbers are those of the rules in NOTES.md. The proofs are about the control
 4. At the end, each shirt that was loaded is either good or in the list of losses, exactly once, in the size that it was loaded in. A loss has the cycle, the station and the cause, and is never changed. Printing the list is only tested.
 5. No size gets more than was ordered, and "Order filled" means exactly as many. Until a stop, a bare pallet at the loader gets a shirt while any size is short. A run only ends short after a stop, a halt, a jam that outlasts its limit, a silent station or a failure of the wheel. That a run ends at all is only tested.
 6. No route through the stations has fewer laps than the one that `plan` works out. In a run, each shirt that isn't spoiled gets each step just where that route says, and each good one rode exactly its laps. A finished or spoiled shirt comes off at the unloader's next stroke.
-7. The panel keeps a halt for good, and a typed pause until `resume` is typed. No signal lifts one. The controller reads the panel again after each stroke, turn and second of standing, and fires or turns nothing if it says pause or halt. A command that comes just after that reading takes effect when the stroke or the turn has ended.
+7. The panel keeps a halt for good, and a typed pause until `resume` is typed. No signal lifts one. The controller reads the panel again after each stroke, turn, second of standing and row of `--watch`, and fires or turns nothing if it says pause or halt. A command that comes just after that reading takes effect when the stroke or the turn has ended.
 
 ## What's only tested
 - That the records match the garments, that a run ends, and that a spoiled shirt rides no more laps than a good one. The controller is run on generated jobs, against a second press that keeps its own record of each garment, and of when and how it was damaged. It's also run with lost and late commands, and with the operator racing the stations.
-- That typing and signals reach the panel. The whole command is run against a generated operator.
+- That typing and signals reach the panel. The whole command is run against a generated operator, and with its output stalled or closed. The compiler does check that a wait for standard output can't hold up the listening.
 - The printed text. The report is read back and compared with the controller's account.
 - Reading the job and the options, the order in which sizes are loaded, and the simulated press.
 
