@@ -2,14 +2,8 @@
 
 ## Open questions
 SPEC.md is silent on these. Each says what the program does until the owner decides.
-- **How is cooling measured?** In stops at a cooling station. Riding past other stations doesn't count.
 - **Does a heater undo cooling?** No. A cooled shirt can stand under a hot heater for up to the heat limit, get its next color straight afterward, and count as good. The alternative is to cool it again, or to spoil it.
-- **Which shirts does a pause spoil?** Those with wet ink and those under a heater, each after a time that the job sets. A wait for a jam counts the same as a pause.
-- **Does a normal stop lift a pause?** No. Someone may have a hand in the press, so it stays still until it's resumed.
-- **Is there a limit on replacements?** No. Blanks never run out, so an order that keeps failing runs until it's stopped.
-- **Does a fault at the unloader leave the shirt on its pallet?** No. The shirt is lost, and the pallet is taken to be bare, so the next one is loaded onto it. The alternative is to halt until someone has looked.
 - **When should the press say "paused"?** As soon as it's typed, while a stroke or a turn may still have seconds to run. Nothing says when the press is still. The alternative is a second notice.
-- **Should the order go on if the `--watch` output is lost?** No. If it's closed or can't be written, the press makes a normal stop, since the report would be lost too.
 
 ## Rules that must always hold
 1. The wheel never turns until every station has confirmed that it's clear.
@@ -21,6 +15,12 @@ SPEC.md is silent on these. Each says what the program does until the owner deci
 7. Nothing starts to move while the press is paused or after it's halted.
 
 ## Other rules
+- Cooling is counted in stops at a cooling station. Riding past other stations doesn't count.
+- A standstill spoils the shirts with wet ink and those under a heater, each after a time that the job sets. A wait for a jam counts the same as a pause.
+- A normal stop doesn't lift a pause. Someone may have a hand in the press, so it stays still until it's resumed.
+- Replacements have no limit. Blanks never run out, so an order that keeps failing runs until it's stopped.
+- A fault at the unloader loses the shirt and leaves a bare pallet, which is loaded as usual.
+- If the `--watch` output is closed or can't be written, the press makes a normal stop, since the report would be lost too.
 - Sizes are loaded in the order of the job file. A replacement goes on the next bare pallet, ahead of later sizes.
 - Any fault spoils its shirt, even at the loader, a cooler or the unloader. A spoiled shirt gets no more work, and comes off when it next reaches the unloader.
 - A shirt that's spoiled during a normal stop isn't replaced. A stop can't be called off. If the order is filled anyway, it counts as filled.
