@@ -333,6 +333,50 @@ test "a long pause spoils the wet and the heated shirts, which are replaced" wit
   })
 }
 
+// A cooled shirt passes a heater in the fifth cycle, just before its second color.
+fn two_heater_job(rest: Str) -> Text {
+  stations = "load, print white, dry, cool, dry, print red, dry, unload".split(',')
+  press = stations.map(station => "station {station}\n").join("")
+  "{press}ink white cool 1\nink red cool 0\n{rest}"
+}
+
+test "a cooled shirt that stands under a heater is cooled again before its next color"
+    with scenarios {
+  with_carousel(() => {
+    write_file("a.job", two_heater_job("size M 1"))
+    expect run_command("run a.job --pause 5:30 --watch") == CommandResult {
+      stdout: """
+        Each shirt needs 1 lap.
+        cycle  load    print white  dry     cool    dry     print red  dry     unload
+            1  #1*     .            .       .       .       .          .       .
+            2  .       #1*          .       .       .       .          .       .
+            3  .       .            #1*     .       .       .          .       .
+            4  .       .            .       #1*     .       .          .       .
+            5  .       .            .       .       #1      .          .       .
+            6  .       .            .       .       .       #1         .       .
+            7  .       .            .       .       .       .          #1      .
+            8  .       .            .       .       .       .          .       #1
+            9  #1      .            .       .       .       .          .       .
+           10  .       #1           .       .       .       .          .       .
+           11  .       .            #1      .       .       .          .       .
+           12  .       .            .       #1*     .       .          .       .
+           13  .       .            .       .       #1      .          .       .
+           14  .       .            .       .       .       #1*        .       .
+           15  .       .            .       .       .       .          #1*     .
+           16  .       .            .       .       .       .          .       off
+        Order filled after 16 cycles.
+
+        size   wanted  good  lost  short
+        M           1     1     0      0
+        total       1     1     0      0
+
+        No shirts were lost.
+
+        """,
+    }
+  })
+}
+
 test "a typed pause holds the press, even through a stop, until it's resumed" with scenarios {
   with_carousel(() => {
     process = start_long_order()
