@@ -8,7 +8,7 @@ pub table Mistake   | message: Str {
   bad_station       | "a station is one of load, print COLOR, dry, cool, empty and unload"
   bad_ink           | "expected `ink COLOR cool STOPS`, with 0 to 100 stops"
   bad_size          | "expected `size NAME COUNT`, with a count from 1 to 1,000,000,000"
-  bad_limit         | "expected `limit KIND SECONDS`, where the kind is wet, heat or jam"
+  bad_limit         | "expected `limit KIND SECONDS`, where the kind is wet, warm, heat or jam"
   repeated_size     | "this size is already in the order"
   control_character | "the line has a control character in it"
 }
@@ -51,6 +51,7 @@ fn Draft.add(edit self, words: [Str]) {
       @order.push(line)
     }
     ["limit", "wet", seconds] => @limits.wet = parse_limit(seconds)
+    ["limit", "warm", seconds] => @limits.warm = parse_limit(seconds)
     ["limit", "heat", seconds] => @limits.heat = parse_limit(seconds)
     ["limit", "jam", seconds] => @limits.jam = parse_limit(seconds)
     ["limit", ..] => fail Mistake.bad_limit

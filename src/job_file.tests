@@ -33,6 +33,8 @@ test mistake_in {
   "limit jam 0"       => none
   "limit jam -1"      => :bad_limit
   "limit wet soon"    => :bad_limit
+  "limit warm 0"      => none
+  "limit warm -1"     => :bad_limit
   "limit fun 5"       => :bad_limit
   "size M 2"          => :repeated_size
   "size \u{1b}[2J 1"  => :control_character
@@ -57,7 +59,8 @@ test "inks that need no cooling need no cooling station" {
 
 test "limits have defaults, and the last line for each one counts" {
   job = "{press}ink red cool 1\nsize M 1\n"
-  expect parse(job).limits == Limits { wet: 120, heat: 30, jam: 300 }
+  expect parse(job).limits == Limits { wet: 120, warm: 5, heat: 30, jam: 300 }
   expect parse("{job}limit wet 9\nlimit wet 1\nlimit heat 2\nlimit jam 3").limits
     == Limits { wet: 1, heat: 2, jam: 3 }
+  expect parse("{job}limit warm 9\nlimit warm 4").limits == Limits { warm: 4 }
 }
