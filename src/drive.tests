@@ -1,7 +1,7 @@
 import random
 import sim
 import tasks
-import ./fake_press { Damage, FakePress, Floor, Machine, Trouble }
+import ./fake_press { Damage, FakePress, Floor, Garment, Machine, Trouble }
 import ./job { Ink, Job, Limits, OrderLine, Station, Step }
 import ./job_file
 import ./mishaps { Pause }
@@ -149,17 +149,18 @@ test "a jam that clears during a pause doesn't turn the wheel, or count toward i
 
 // Generated runs use small numbers, so that their events often meet a shirt, and each other.
 type Color = red | blue
+type Extra = screen(Color) | heater | cooler | empty
 type Few = Int where 0 <= it <= 3
 type Early = Int where 1 <= it <= 24
 type Brief = u8 where it <= 12
 type AFew<T> = List<T> where it.size <= 3
 
 data Story {
-  extra_stations: AFew<Color?>,  // a second screen for a color, or an empty station
+  extra_stations: AFew<Extra>,
   layout_seed: u8,
   inks: ((Color, Few), AFew<(Color, Few)>),
   sizes: (Few, Few),
-  limits: (Brief, Brief),
+  limits: (Brief, Brief, Brief),
   faults: List<(Early, Early)>,
   jams: AFew<(Early, Early, Brief)>,
   pauses: AFew<(Early, Brief)>,
@@ -176,7 +177,12 @@ fn Story.job(self) -> Job {
     :work(:cool),
   ]
   for extra in @extra_stations {
-    middle.push(if extra is some(color) { :work(:print(color.name)) } else { :empty })
+    middle.push(match extra {
+      :screen(color) => :work(:print(color.name))
+      :heater => :work(:dry)
+      :cooler => :work(:cool)
+      :empty => :empty
+    })
   }
 
   var rng = random.new(@layout_seed)
@@ -188,7 +194,7 @@ fn Story.job(self) -> Job {
       OrderLine { size_name: "S", wanted: 1 + @sizes.0 },
       OrderLine { size_name: "L", wanted: 1 + 3 * @sizes.1 },
     ],
-    Limits { wet: @limits.0, heat: @limits.1, jam: 10 },
+    Limits { wet: @limits.0, heat: @limits.1, warm: @limits.2, jam: 10 },
   ) catch e {
     panic("the layout has every station: {e}")
   }
@@ -209,9 +215,33 @@ fn Story.expected_marks(self) -> List<Step> {
   marks
 }
 
+// Walks on from where the garment last lost its cooling, and takes each step at the first chance.
+fn laps_needed(job: Job, garment: Garment) -> Int {
+  setback = garment.setbacks.last() else return route.laps(job)
+  var stops = (setback.lap - 1) * job.stations.size + setback.station
+  for step in job.recipe[setback.marks_kept..] {
+    stops += 1
+    while job.stations[stops % job.stations.size] != :work(step) { stops += 1 }
+  }
+
+  1 + stops / job.stations.size
+}
+
 test "on any press, the report agrees with what happened to the garments" (story: Story) {
+  expect_true_report(story)
+}
+
+// Few of those stories have a cooled shirt under a heater for long enough, but not too long.
+test "however the shirts are reheated, each is cooled again in the fewest laps" (
+  story: Story,
+  holds: List<(Early, Brief)>,
+) {
+  expect_true_report(Story { ..story, limits: (12, 12, story.limits.2 / 3) }, holds)
+}
+
+fn expect_true_report(story: Story, more_pauses: [(Early, Brief)] = []) {
   job = story.job()
-  pauses = story.pauses.map(((cycle, seconds)) => Pause { cycle, seconds })
+  pauses = (story.pauses + more_pauses).map(((cycle, seconds)) => Pause { cycle, seconds })
   Run { ending, wheel, machine } = with Panel = Controls.new(story.stop_cycle, pauses) {
     run(job, story.troubles(job.stations.size))
   }
@@ -220,8 +250,8 @@ test "on any press, the report agrees with what happened to the garments" (story
   perfect = machine.unloaded.filter(garment => not garment.is_damaged())
   everything = machine.unloaded + machine.garments.values()
   expect perfect.all(garment => garment.marks == story.expected_marks())
-  expect perfect.all(garment => garment.laps == route.laps(job))
-  expect everything.all(garment => garment.laps <= route.laps(job))
+  expect perfect.all(garment => garment.laps == laps_needed(job, garment))
+  expect everything.all(garment => garment.laps <= laps_needed(job, garment))
   for line in 0..2 {
     expect wheel.good[line] == perfect.count(garment => garment.line == line)
     expect wheel.good[line] + wheel.losses.count(loss => loss.line == line)

@@ -7,12 +7,16 @@ import ./wheel { Action, Cause }
 
 pub data Damage { cycle: Int, station: Int, cause: Cause }
 
+// Where a garment lost its cooling, and how many marks that left it.
+pub data Setback { lap: Int, station: Int, marks_kept: Int }
+
 pub data Garment {
   number: Int,
   line: Int,
   loaded_in: Int,  // a cycle
   laps: Int = 0,
-  marks: List<Step> = [],
+  marks: List<Step> = [],  // without any cooling that a heater has undone
+  setbacks: List<Setback> = [],
   wet_seconds: Int? = none,  // none while it's dry
   heated_seconds: Int = 0,
   damage: Damage? = none,  // the first that it suffered
@@ -22,6 +26,13 @@ pub fn Garment.is_damaged(self) -> Bool { @damage is not none }
 
 fn Garment.suffer(edit self, cycle: Int, station: Int, cause: Cause) {
   if @damage is none { @damage = Damage { cycle, station, cause } }
+}
+
+fn Garment.warm_up(edit self, station: Int) {
+  marks_kept = @marks.find_last_where(mark => mark is not :cool).map(at => at + 1) else 0
+  if marks_kept == @marks.size { return }
+  @marks.truncate(marks_kept)
+  @setbacks.push(Setback { lap: @laps + 1, station, marks_kept })
 }
 
 // What goes wrong at a station in a cycle. A jam lasts for some seconds of standing.
@@ -118,6 +129,7 @@ fn Machine.tick(edit self) {
     if station is :work(:dry) { garment.heated_seconds += 1 }
     garment.wet_seconds = garment.wet_seconds.map(seconds => seconds + 1)
     is_skinned = garment.wet_seconds is some(seconds) and seconds > @limits.wet
+    if garment.heated_seconds > @limits.warm { garment.warm_up(at) }
     if garment.heated_seconds > @limits.heat { garment.suffer(@turns + 1, at, :scorched) }
     if is_skinned { garment.suffer(@turns + 1, at, :skinned_over) }
   }

@@ -48,6 +48,14 @@ pub type Wheel {
     }
   }
 
+  // A shirt that has stood under a heater for too long has no cooling to its credit, so it can't
+  // get a color or come off until it has had all of it afresh.
+  claim every station, pallet in @pallets {
+    if pallet is :sound(shirt) and @job.stations[station] is :work(:dry) {
+      @seconds_stood <= @job.limits.warm or shirt.received.last() is not some(:cool)
+    }
+  }
+
   // No shirt goes missing.
   claim @loaded == @good.sum() + @losses.size + @pallets.count(pallet => pallet is :sound(_))
 
