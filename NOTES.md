@@ -2,16 +2,15 @@
 
 ## Open questions
 SPEC.md is silent on these. Each says what the program does until the owner decides.
-- **Does a heater undo cooling?** No. A cooled shirt can stand under a hot heater for up to the heat limit, get its next color straight afterward, and count as good. The alternative is to cool it again, or to spoil it.
 - **When should the press say "paused"?** As soon as it's typed, while a stroke or a turn may still have seconds to run. Nothing says when the press is still. The alternative is a second notice.
 
 ## Rules that must always hold
 1. The wheel never turns until every station has confirmed that it's clear.
-2. Each good shirt received its layers exactly once, in order, with the required cooling between them.
+2. Each good shirt received its layers exactly once, in order, with the required cooling between them. None got a color, or came off, without its full cooling since it last stood too long under a heater.
 3. A normal stop loads nothing new and finishes the shirts already on the wheel.
 4. No shirt goes missing: each one that's loaded is reported as good or as a loss.
 5. Every spoiled shirt is replaced in its own size, and I never get more than I ordered.
-6. No shirt rides more laps than it needs.
+6. No shirt rides more laps than it needs, given the cooling that it lost.
 7. Nothing starts to move while the press is paused or after it's halted.
 
 ## Other rules
@@ -24,7 +23,7 @@ SPEC.md is silent on these. Each says what the program does until the owner deci
 - Sizes are loaded in the order of the job file. A replacement goes on the next bare pallet, ahead of later sizes.
 - Any fault spoils its shirt, even at the loader, a cooler or the unloader. A spoiled shirt gets no more work, and comes off when it next reaches the unloader.
 - A shirt that's spoiled during a normal stop isn't replaced. A stop can't be called off. If the order is filled anyway, it counts as filled.
-- Only standing still counts toward the wet and heat limits, and riding doesn't. A heater stays hot while the press stands, even if it wasn't fired.
+- Only standing still counts toward the wet, warm and heat limits, and riding doesn't. A heater stays hot while the press stands, even if it wasn't fired.
 - A `--jam` begins when the press first tries to turn in that cycle. It may clear during a later pause, but time spent paused doesn't count toward the jam limit.
 - If a station or the wheel doesn't answer within a minute, the press halts. The command isn't sent again, since it may have been carried out.
 - If the input ends during a typed pause, the press halts, since nobody can resume. Otherwise the end of the input changes nothing.

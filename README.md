@@ -33,8 +33,11 @@ jobs/team-shirts.job is a sample. Names are single words, and `#` starts a comme
 | `ink COLOR cool STOPS` | The next layer. It's printed, dried, and then cooled for 0 to 100 stops at a cooling station. |
 | `size NAME COUNT` | Wants from 1 to a billion shirts of a size. |
 | `limit wet SECONDS` | How long in all the press may stand with a layer wet, before it skins over. 120 by default. |
+| `limit warm SECONDS` | How long it may stand in one cycle with a shirt under a heater, before that loses its cooling. 5 by default. |
 | `limit heat SECONDS` | How long it may stand with a shirt under a heater, before that scorches. 30 by default. |
 | `limit jam SECONDS` | How long to wait for the stations to clear, before the press halts. 300 by default. |
+
+A shirt that passes the warm limit loses all the cooling stops that its latest layer has had, and takes them again at the next coolers, before its next color or its unloading. It isn't a loss, and isn't printed or dried again, but it may ride more laps. `plan` and "Each shirt needs…" describe a shirt that's undisturbed.
 
 ## While it runs
 Type one of these, and Enter. A station that is at work always ends its stroke first.

@@ -335,9 +335,13 @@ test "a long pause spoils the wet and the heated shirts, which are replaced" wit
 
 // A cooled shirt passes a heater in the fifth cycle, just before its second color.
 fn two_heater_job(rest: Str) -> Text {
-  stations = "load, print white, dry, cool, dry, print red, dry, unload".split(',')
-  press = stations.map(station => "station {station}\n").join("")
+  press = station_lines("print white, dry, cool, dry, print red, dry")
   "{press}ink white cool 1\nink red cool 0\n{rest}"
+}
+
+// Takes the stations between load and unload, with commas between them.
+fn station_lines(stations: Str) -> Text {
+  "load, {stations}, unload".split(',').map(station => "station {station}\n").join("")
 }
 
 test "a cooled shirt that stands under a heater is cooled again before its next color"
@@ -374,6 +378,67 @@ test "a cooled shirt that stands under a heater is cooled again before its next 
 
         """,
     }
+  })
+}
+
+// Returns the report's headline and its totals: wanted, good, lost and short.
+fn outcome(job: Str, options: Str) -> Text {
+  write_file("a.job", job)
+  lines =
+    run_command("run a.job {options}").stdout.lines().map(line => line.words().list().join(" "))
+  expect lines[0] == "Each shirt needs 1 lap."
+  lines.filter(line => line.contains(" after ") or line.starts_with("total")).join(" ")
+}
+
+test "only standing under a heater for longer than the warm limit costs a lap" with scenarios {
+  with_carousel(() => {
+    (options, cycles) = each(
+      ("--pause 5:5", 8),
+      ("--pause 5:6", 16),
+      ("--jam 5:2:6", 16),
+      ("--pause 4:30 --pause 6:30", 8),              // It only rides past the heater.
+      ("--pause 3:30 --jam 7:1:30", 8),              // Neither layer has had any cooling.
+      ("--pause 5:6 --pause 7:6 --pause 11:6", 16),  // It has none left to lose.
+      ("--pause 5:6 --pause 13:6 --pause 21:6", 32),
+    )
+
+    expect outcome(two_heater_job("size M 1"), options)
+      == "Order filled after {cycles} cycles. total 1 1 0 0"
+  })
+}
+
+test "a pause and a jam add up to reheat a shirt, and a stop still finishes it" with scenarios {
+  with_carousel(() => {
+    expect outcome(two_heater_job("size M 5"), "--jam 5:2:3 --pause 5:3 --stop 4")
+      == "Stopped after 16 cycles. total 5 3 0 2"
+  })
+}
+
+test "a shirt that's partly cooled starts again at the next coolers" with scenarios {
+  with_carousel(() => {
+    press = station_lines("print white, dry, cool, dry, cool, cool, print red, dry")
+    write_file("a.job", "{press}ink white cool 2\nink red cool 0\nsize M 1")
+    lines = run_command("run a.job --pause 5:6 --watch").stdout.lines()
+    expect lines[2..12].map(row => row[5..].replace(".", "").replace(" ", "")).join(" ")
+      == "#1* #1* #1* #1* #1 #1* #1* #1* #1* off"
+    expect lines[12] == "Order filled after 10 cycles."
+  })
+}
+
+test "a shirt that's reheated after its last color is cooled before it comes off" with scenarios {
+  with_carousel(() => {
+    job = "{station_lines("print red, dry, cool, dry")}ink red cool 1\nsize L 1\nlimit warm 0"
+    expect outcome(job, "") == "Order filled after 6 cycles. total 1 1 0 0"
+    expect outcome(job, "--jam 5:1:1") == "Order filled after 12 cycles. total 1 1 0 0"
+  })
+}
+
+test "a reheated shirt is still scorched at the heat limit" with scenarios {
+  with_carousel(() => {
+    expect outcome(two_heater_job("size M 1"), "--pause 5:31")
+      == "Order filled after 12 cycles. total 1 1 1 0"
+    expect run_command("run a.job --pause 5:31").stdout
+      .ends_with("#1          M         5  5 (dry)  scorched under the heater\n")
   })
 }
 

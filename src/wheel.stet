@@ -13,7 +13,7 @@ pub data Loss { shirt: Int, line: Size, cycle: Int, station: Size, cause: Cause 
 pub data Shirt {
   number: Int,
   line: Size,
-  received: List<Step> = [],
+  received: List<Step> = [],            // without any cooling that it has lost
   wet_seconds: Int = 0,                 // how long it has stood still with its latest layer wet
   lap: ProofOnly<Int> = proof_only(1),  // for the proofs
 }
@@ -316,11 +316,27 @@ spec fn Wheel.would_skin_over(self, shirt: Shirt) -> Bool {
   shirt.is_wet() and shirt.wet_seconds >= @job.limits.wet
 }
 
+spec fn Wheel.would_reheat(self, station: Int, shirt: Shirt) -> Bool {
+  @job.stations.get(station) is some(:work(:dry))
+    and @seconds_stood >= @job.limits.warm
+    and shirt.received.last() is some(:cool)
+}
+
+// Whether `later` has lost all the cooling of the shirt's latest layer, and nothing else.
+spec fn is_uncooled(shirt: Shirt, later: Shirt) -> Bool {
+  later == Shirt { ..shirt, received: later.received }
+    and later.received.is_prefix_of(shirt.received)
+    and later.received.last() is not some(:cool)
+    and every at in later.received.size..shirt.received.size { shirt.received[at] is :cool }
+}
+
 // Whether `now` is what a second of standing makes of the pallet at the station. A shirt is spoiled
-// if it passes a limit, and otherwise nothing about it changes but its wet time.
+// if it passes the wet or the heat limit, and loses its cooling if it passes the warm limit.
+// Otherwise nothing about it changes but its wet time.
 spec fn Wheel.stands_as(self, station: Int, now: Pallet) -> Bool {
   some(:sound(shirt)) = @pallets.get(station) else return @pallets.get(station) == now
   if @would_scorch(station) or @would_skin_over(shirt) { return now is :spoiled }
+  if @would_reheat(station, shirt) { return now is :sound(later) and is_uncooled(shirt, later) }
   now is :sound(later)
     and later == Shirt { ..shirt, wet_seconds: later.wet_seconds }
     and later.wet_seconds == shirt.wet_seconds + if shirt.is_wet() { 1 } else { 0 }
@@ -357,9 +373,9 @@ pub fn Wheel.stand(edit self) {
     }
   }
 
+  if @seconds_stood >= @job.limits.warm { @undo_cooling() }
   @seconds_stood += 1
   for station in 0..@pallets.size {
-    invariant @pallets[station..] == (old @pallets)[station..]
     invariant every done in 0..station { (old self).stands_as(done, @pallets[done]) }
 
     if edit @pallets[station] is :sound(shirt) and shirt.received.last() is some(:print(_)) {
@@ -367,6 +383,16 @@ pub fn Wheel.stand(edit self) {
     }
 
     if @damage_at(station) is some(cause) { @spoil(station, cause) }
+  }
+}
+
+// Takes the latest layer's cooling off the record of each shirt that's under a heater. Those stops
+// are then its next steps again.
+fn Wheel.undo_cooling(edit self) {
+  for at, station in @job.stations {
+    if station is :work(:dry) and edit @pallets[at] is :sound(shirt) {
+      while shirt.received.last() is some(:cool) { _ = shirt.received.pop() }
+    }
   }
 }
 

@@ -89,7 +89,7 @@ test "wet time adds up across cycles, and heat doesn't" {
 }
 
 test "each layer has its own wet time" {
-  var wheel = small_wheel("ink red cool 0\nsize M 1\nlimit wet 8")
+  var wheel = small_wheel("ink red cool 0\nsize M 1\nlimit wet 8\nlimit warm 8")
   while not wheel.is_finished() {
     _ = wheel.run_cycle()
     expect wheel.stand_for(8) == []
