@@ -69,15 +69,15 @@ The numbers are those of the rules in NOTES.md. The proofs are about the control
 1. The wheel is only turned right after every station has confirmed that it's clear, with no firing or waiting in between. It's never turned again once a station has failed to answer.
 2. A shirt only counts as good if its record has each layer exactly once and in order, each followed by its drying and cooling.
    - In each cycle, a station with work is fired once, for the step that's next for its shirt. Its own answer is recorded, once, and anything but "done" spoils the shirt. The record of the wheel turns just when the press says that the real one has.
-   - A standstill spoils just the shirts that pass the wet or the heat limit. It changes no other shirt's record, number or size. Time here is the seconds that the controller has told the press to stand.
+   - A standstill spoils just the shirts that pass the wet or the heat limit. One that passes the warm limit under a heater has all of its latest layer's cooling taken off its record, and nothing else. No other shirt's record changes, and no number or size does. Time here is the seconds that the controller has told the press to stand.
 3. The panel keeps a stop for good, whatever is pushed next. Once the controller has seen it, it loads nothing, and the other stations go on as before. Unless it halts, a run doesn't end with a shirt on the wheel.
 4. At the end, each shirt that was loaded is either good or in the list of losses, exactly once, in the size that it was loaded in. A loss has the cycle, the station and the cause, and is never changed. Printing the list is only tested.
 5. No size gets more than was ordered, and "Order filled" means exactly as many. Until a stop, a bare pallet at the loader gets a shirt while any size is short. A run only ends short after a stop, a halt, a jam that outlasts its limit, a silent station or a failure of the wheel. That a run ends at all is only tested.
-6. No route through the stations has fewer laps than the one that `plan` works out. In a run, each shirt that isn't spoiled gets each step just where that route says, and each good one rode exactly its laps. A finished or spoiled shirt comes off at the unloader's next stroke.
+6. No route through the stations has fewer laps than the one that `plan` works out. In a run, each shirt that isn't spoiled and hasn't lost its cooling gets each step just where that route says, and each good one that never lost it rode exactly its laps. Once a shirt has lost its cooling, no route from there would finish it in fewer laps than it rides. A finished or spoiled shirt comes off at the unloader's next stroke.
 7. The panel keeps a halt for good, and a typed pause until `resume` is typed. No signal lifts one. The controller reads the panel again after each stroke, turn, second of standing and row of `--watch`, and fires or turns nothing if it says pause or halt. A command that comes just after that reading takes effect when the stroke or the turn has ended.
 
 ## What's only tested
-- That the records match the garments, that a run ends, and that a spoiled shirt rides no more laps than a good one. The controller is run on generated jobs, against a second press that keeps its own record of each garment, and of when and how it was damaged. It's also run with lost and late commands, and with the operator racing the stations.
+- That the records match the garments, that a run ends, and that a spoiled shirt rides no more laps than it would have if it were good. The controller is run on generated jobs, against a second press that keeps its own record of each garment, and of when and how it was damaged. It's also run with lost and late commands, and with the operator racing the stations.
 - That typing and signals reach the panel. The whole command is run against a generated operator, and with its output stalled or closed. The compiler does check that a wait for standard output can't hold up the listening.
 - The printed text. The report is read back and compared with the controller's account.
 - Reading the job and the options, the order in which sizes are loaded, and the simulated press.

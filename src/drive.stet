@@ -68,8 +68,10 @@ pub fn drive(edit wheel: Wheel) -> Ending uses Press, Panel, Display, tasks {
     every line in 0..wheel.good.size { wheel.good[line] == wheel.job.order[line].wanted }
   }
 
-  // Each good shirt rode the laps that `plan` shows.
-  claim every shirt in wheel.good_shirts { shirt.lap == route.laps(wheel.job) }
+  // Each good shirt that never lost its cooling rode the laps that `plan` shows.
+  claim every shirt in wheel.good_shirts {
+    if shirt.setback is none { shirt.lap == route.laps(wheel.job) }
+  }
 
   // Nothing starts to move while the press is paused or halted.
   claim before Press.fire(_, _, _) { may_move() }

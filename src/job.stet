@@ -32,6 +32,12 @@ pub type Job {
 }
   claim is_loop(@stations)
   claim every step in @recipe { @stations.has(:work(step)) }
+  claim dries_before_cooling(@recipe)
+
+// Whether no cooling comes straight after a print, so that a shirt which loses it isn't wet again.
+spec fn dries_before_cooling(recipe: [Step]) -> Bool {
+  every at in 1..recipe.size { recipe[at] is not :cool or recipe[at - 1] is not :print(_) }
+}
 
 pub type Unworkable = bad_ends | no_inks | no_sizes | no_station(Step)
 
@@ -81,6 +87,7 @@ spec fn layers(inks: [Ink]) -> [Step] {
 
 fn recipe_for(inks: [Ink]) -> List<Step> {
   claim result == layers(inks)
+  claim dries_before_cooling(result)
 
   var recipe = List<Step>()
   for ink in inks {

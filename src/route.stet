@@ -34,7 +34,22 @@ pub spec fn misses_no_chance(job: Job, visits: [Visit]) -> Bool {
   }
 }
 
-// Returns the visit at which a shirt gets each step.
+// Where a shirt lost its cooling, and how many steps of its recipe that left it.
+pub data Setback { visit: Visit, steps_kept: Size }
+
+// Whether a shirt that's worked on at these visits gets the rest of its recipe after the setback,
+// in order. The visits for the steps that it kept don't matter.
+pub spec fn makes_up(job: Job, setback: Setback, visits: [Visit]) -> Bool {
+  visits.size == job.recipe.size and every at in setback.steps_kept..visits.size {
+    does(job.stations, visits[at], job.recipe[at])
+      and is_before(
+        if at == setback.steps_kept { setback.visit } else { visits[at - 1] },
+        visits[at],
+      )
+  }
+}
+
+// Returns the visit at which an undisturbed shirt gets each step.
 pub fn route(job: Job) -> List<Visit> {
   claim never panics
   claim terminates

@@ -1,6 +1,6 @@
 // Keeps track of the shirts on the wheel, and decides what each station does to them.
 import ./job { Job, Step }
-import ./route { Visit, is_before }
+import ./route { Setback, Visit, is_before }
 
 // What a station is told to do. A line is a position in the job's order, and so stands for a size.
 pub type Action = load(line: Size) | work(Step) | unload
@@ -13,9 +13,12 @@ pub data Loss { shirt: Int, line: Size, cycle: Int, station: Size, cause: Cause 
 pub data Shirt {
   number: Int,
   line: Size,
-  received: List<Step> = [],            // without any cooling that it has lost
-  wet_seconds: Int = 0,                 // how long it has stood still with its latest layer wet
-  lap: ProofOnly<Int> = proof_only(1),  // for the proofs
+  received: List<Step> = [],  // without any cooling that it has lost
+  wet_seconds: Int = 0,       // how long it has stood still with its latest layer wet
+
+  // For the proofs: the lap that it's on, and where it last lost its cooling, if it ever has.
+  lap: ProofOnly<Int> = proof_only(1),
+  setback: ProofOnly<Setback?> = proof_only(none),
 }
 
 // A spoiled shirt has been counted as a loss, and is only waiting to be unloaded.
@@ -47,6 +50,12 @@ pub type Wheel {
       shirt.line < @good.size and shirt.received.is_prefix_of(@job.recipe)
     }
   }
+
+  // This keeps the count of laps from overflowing.
+  claim every pallet in @pallets {
+    if pallet is :sound(shirt) { shirt.lap <= @cycle }
+  }
+  claim 1 <= @cycle
 
   // A shirt that has stood under a heater for too long has no cooling to its credit, so it can't
   // get a color or come off until it has had all of it afresh.
@@ -85,13 +94,41 @@ pub type Wheel {
   }
   claim every shirt in @good_shirts { shirt.received == @job.recipe }
 
-  // Every shirt gets each step just where the plan says, and a good one rode the plan's laps.
+  // Until it loses its cooling, a shirt gets each step just where the plan says, and a good one
+  // rode the plan's laps.
   claim @plan == route.route(@job) and route.misses_no_chance(@job, @plan)
   claim every station, pallet in @pallets {
-    if pallet is :sound(shirt) { is_on_plan(@plan, shirt, station, @acted.has(station)) }
+    if pallet is :sound(shirt) and shirt.setback is none {
+      is_on_plan(@plan, shirt, station, @acted.has(station))
+    }
   }
 
-  claim every shirt in @good_shirts { shirt.lap == (@plan.last() else route.loading).lap }
+  claim every shirt in @good_shirts {
+    if shirt.setback is none { shirt.lap == (@plan.last() else route.loading).lap }
+  }
+
+  // From where it last lost its cooling, no route would have got it further, or off any sooner.
+  claim every station, pallet in @pallets {
+    if pallet is :sound(shirt) and shirt.setback is some(setback) {
+      setback.steps_kept <= shirt.received.size
+        and setback.steps_kept < @job.recipe.size
+        and every other: List<Visit> {
+          if route.makes_up(@job, setback, other) {
+            keeps_up_with(other, shirt, station, @acted.has(station))
+          }
+        }
+    }
+  }
+
+  claim every shirt in @good_shirts {
+    if shirt.setback is some(setback) {
+      every other: List<Visit> {
+        if route.makes_up(@job, setback, other) {
+          shirt.lap <= (other.last() else route.loading).lap
+        }
+      }
+    }
+  }
 
   // The job never changes, and what has happened is never rewritten.
   claim every method {
@@ -124,18 +161,38 @@ spec fn is_on_plan(plan: [Visit], shirt: Shirt, station: Size, has_acted: Bool) 
   }
 }
 
+// Whether the shirt hasn't yet passed the stop at which the other route gives its next step. One
+// that has had them all is on no later a lap than that route ends on.
+spec fn keeps_up_with(other: [Visit], shirt: Shirt, station: Size, has_acted: Bool) -> Bool {
+  here = Visit { lap: shirt.lap, station }
+  if other.get(shirt.received.size) is some(next) {
+    is_before(here, next) or (here == next and not has_acted)
+  } else {
+    here.lap <= (other.last() else route.loading).lap
+  }
+}
+
 spec fn Shirt.is_wet(self) -> Bool { @received.last() is some(:print(_)) }
 
 // However else the stations might have been used, no shirt would have needed fewer laps than it has
-// begun. That goes for the good shirts, and for those still on the wheel.
+// begun, given the cooling that it lost. That goes for the good shirts, and for those still on the
+// wheel.
 pub proof fn no_lap_is_wasted(wheel: Wheel, other: List<Visit>) {
-  require other.size == wheel.job.recipe.size and route.follows_recipe(wheel.job, other)
-
   spec needed = (other.last() else route.loading).lap
-  claim every shirt in wheel.good_shirts { shirt.lap <= needed }
-  claim every pallet in wheel.pallets {
-    if pallet is :sound(shirt) { shirt.lap <= needed }
+  claim every shirt in wheel.good_shirts {
+    if could_take(wheel.job, shirt, other) { shirt.lap <= needed }
   }
+
+  claim every pallet in wheel.pallets {
+    if pallet is :sound(shirt) and could_take(wheel.job, shirt, other) { shirt.lap <= needed }
+  }
+}
+
+// Whether the route would finish the shirt, from its loading or from where it last lost its
+// cooling.
+spec fn could_take(job: Job, shirt: Shirt, other: [Visit]) -> Bool {
+  if shirt.setback is some(setback) { return route.makes_up(job, setback, other) }
+  other.size == job.recipe.size and route.follows_recipe(job, other)
 }
 
 fn in_progress(pallets: [Pallet], line: Int) -> Int {
@@ -229,10 +286,14 @@ pub fn Wheel.record(edit self, station: Size, action: Action, fault: Cause?) {
   // A shirt starts with nothing, and receives just what its stations have done.
   claim if @pallets[station] is :sound(shirt) {
     match action {
-      :load(line) => shirt.number == @loaded and shirt.line == line and shirt.received.is_empty()
+      :load(line) => shirt.number == @loaded
+        and shirt.line == line
+        and shirt.received.is_empty()
+        and shirt.setback is none
       :work(step) => (old @pallets)[station] is :sound(earlier)
         and shirt.number == earlier.number
         and shirt.line == earlier.line
+        and shirt.setback == earlier.setback
         and shirt.received == earlier.received + [step]
       :unload => false
     }
@@ -323,8 +384,11 @@ spec fn Wheel.would_reheat(self, station: Int, shirt: Shirt) -> Bool {
 }
 
 // Whether `later` has lost all the cooling of the shirt's latest layer, and nothing else.
-spec fn is_uncooled(shirt: Shirt, later: Shirt) -> Bool {
-  later == Shirt { ..shirt, received: later.received }
+spec fn is_uncooled(shirt: Shirt, station: Int, later: Shirt) -> Bool {
+  identical(later, Shirt { ..shirt, received: later.received, setback: later.setback })
+    and later.setback is some(setback)
+    and (setback.visit.lap, setback.visit.station) == (shirt.lap, station)
+    and setback.steps_kept == later.received.size
     and later.received.is_prefix_of(shirt.received)
     and later.received.last() is not some(:cool)
     and every at in later.received.size..shirt.received.size { shirt.received[at] is :cool }
@@ -336,9 +400,12 @@ spec fn is_uncooled(shirt: Shirt, later: Shirt) -> Bool {
 spec fn Wheel.stands_as(self, station: Int, now: Pallet) -> Bool {
   some(:sound(shirt)) = @pallets.get(station) else return @pallets.get(station) == now
   if @would_scorch(station) or @would_skin_over(shirt) { return now is :spoiled }
-  if @would_reheat(station, shirt) { return now is :sound(later) and is_uncooled(shirt, later) }
+  if @would_reheat(station, shirt) {
+    return now is :sound(later) and is_uncooled(shirt, station, later)
+  }
+
   now is :sound(later)
-    and later == Shirt { ..shirt, wet_seconds: later.wet_seconds }
+    and identical(later, Shirt { ..shirt, wet_seconds: later.wet_seconds })
     and later.wet_seconds == shirt.wet_seconds + if shirt.is_wet() { 1 } else { 0 }
 }
 
@@ -375,25 +442,59 @@ pub fn Wheel.stand(edit self) {
 
   if @seconds_stood >= @job.limits.warm { @undo_cooling() }
   @seconds_stood += 1
+  spec reheated = @pallets
   for station in 0..@pallets.size {
+    invariant @pallets[station..] == reheated[station..]
     invariant every done in 0..station { (old self).stands_as(done, @pallets[done]) }
+
+    prove if (old @seconds_stood) >= @job.limits.warm {
+      (old self).reheats_as(station, @pallets[station])
+    } else {
+      @pallets[station] == (old @pallets)[station]
+    }
 
     if edit @pallets[station] is :sound(shirt) and shirt.received.last() is some(:print(_)) {
       shirt.wet_seconds += 1
     }
 
     if @damage_at(station) is some(cause) { @spoil(station, cause) }
+    prove (old self).stands_as(station, @pallets[station])
   }
 }
 
 // Takes the latest layer's cooling off the record of each shirt that's under a heater. Those stops
 // are then its next steps again.
 fn Wheel.undo_cooling(edit self) {
-  for at, station in @job.stations {
-    if station is :work(:dry) and edit @pallets[at] is :sound(shirt) {
-      while shirt.received.last() is some(:cool) { _ = shirt.received.pop() }
+  claim identical(self, Wheel { ..old self, pallets: @pallets })
+  claim every station in 0..@pallets.size { (old self).reheats_as(station, @pallets[station]) }
+
+  for station in 0..@pallets.size {
+    invariant @pallets[station..] == (old @pallets)[station..]
+    invariant every done in 0..station { (old self).reheats_as(done, @pallets[done]) }
+
+    if @job.stations[station] is :work(:dry)
+        and edit @pallets[station] is :sound(shirt)
+        and shirt.received.last() is some(:cool) {
+      shirt.lose_cooling(station)
     }
   }
+}
+
+spec fn Wheel.reheats_as(self, station: Int, now: Pallet) -> Bool {
+  if @job.stations.get(station) is some(:work(:dry))
+      and @pallets.get(station) is some(:sound(shirt))
+      and shirt.received.last() is some(:cool) {
+    now is :sound(later) and is_uncooled(shirt, station, later)
+  } else {
+    @pallets.get(station) == now
+  }
+}
+
+fn Shirt.lose_cooling(edit self, station: Size) {
+  claim is_uncooled(old self, station, self)
+
+  while @received.last() is some(:cool) { _ = @received.pop() }
+  @setback = proof_only(Setback { visit: Visit { lap: @lap, station }, steps_kept: @received.size })
 }
 
 // A heater stays hot while the press stands, whether or not it was fired.
@@ -462,10 +563,10 @@ pub fn Wheel.turn(edit self) {
 
   claim @cycle == old @cycle + 1
 
+  @cycle += 1
   var last = @pallets.remove(@pallets.size - 1)
   if edit last is :sound(shirt) { shirt.lap = proof_only(shirt.lap + 1) }
   @pallets.insert(0, last)
-  @cycle += 1
   @seconds_stood = 0
   @acted = proof_only([])
 }
