@@ -457,6 +457,26 @@ test "a typed pause holds the press, even through a stop, until it's resumed" wi
   })
 }
 
+const pausing = "carousel: pausing: wait until the press is still\n"
+const paused = "carousel: paused: the press is still, type resume to go on\n"
+
+test "the press doesn't say paused until its stations have ended their strokes" with scenarios {
+  with_carousel(() => {
+    sim.set_max_delay(0ms)
+    process = start_command("run team.job --speed 1")
+    wait(10200ms)
+    process.type_text("pause\n")
+    wait(1ms)
+    expect process.stderr() == pausing
+    wait(5700ms)
+    expect process.stderr() == pausing
+    wait(200ms)
+    expect process.stderr() == "{pausing}{paused}"
+    process.type_text("resume\n")
+    expect process.wait_for_exit(10m) == 0
+  })
+}
+
 test "resume doesn't call off a stop or a halt that the controller has yet to see" with scenarios {
   with_carousel(() => {
     (word, exit_code, headline) = each(
