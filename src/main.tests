@@ -627,6 +627,125 @@ test "whatever the operator does, the press obeys" (shift: Shift) with scenarios
   })
 }
 
+// One second of a run. The first of a stroke, a jam or a turn has to wait for a typed pause to end.
+// The rest go by anyway, and so do those of a --pause.
+type Second = first | moving | jammed | scheduled
+
+// What a press that the operator leaves alone does with one shirt of one_lap_job.
+fn timeline(cycle_held: Int, pause: Int, jam: Int) -> List<Second> {
+  var seconds = List<Second>()
+  for at, stroke in [4, 3, 6, 5, 2] {
+    if at > 0 { seconds.push(:first) }  // a turn
+    if at + 1 == cycle_held { seconds.grow_by(pause, :scheduled) }
+    seconds.push(:first)
+    seconds.grow_by(stroke - 1, :moving)
+    if at + 1 == cycle_held and jam > 0 {
+      seconds.push(:first)
+      seconds.grow_by(jam - 1, :jammed)
+    }
+  }
+
+  seconds
+}
+
+// What the operator should have been told so far.
+type Told {
+  timeline: List<Second>,
+  at: Int = 0,  // the next second in the timeline
+  is_paused: Bool = false,
+  is_waiting: Bool = false,  // to hear that the press is still
+  is_halted: Bool = false,
+  is_over: Bool = false,
+  text: Text = "",
+}
+
+fn Told.begin_second(edit self) {
+  next = @timeline.get(@at)
+  if next is none or (@is_halted and next is not some(:moving)) {
+    @is_over = true
+    return
+  }
+
+  if @is_waiting and next is not some(:moving) {
+    @text.add(paused)
+    @is_waiting = false
+  }
+
+  if not (@is_paused and next is some(:first)) { @at += 1 }
+}
+
+type Word = pause | resume | stop | halt
+
+fn Told.hear(edit self, word: Word) {
+  match word {
+    :pause => {
+      @text.add(pausing)
+      @is_paused = true
+      @is_waiting = true
+    }
+    :resume => {
+      @text.add("carousel: resuming\n")
+      @is_paused = false
+      @is_waiting = false
+    }
+    :stop => {
+      @text.add(
+        "carousel: stopping: nothing more is loaded, and the shirts on the wheel are finished\n"
+      )
+
+      if @is_paused and not @is_halted {
+        @text.add("carousel: the pause still holds: type resume to go on\n")
+      }
+    }
+    :halt => {
+      @text.add("carousel: halting: the shirts on the wheel are lost\n")
+      @is_halted = true
+    }
+  }
+}
+
+type MiddleCycle = Int where 2 <= it <= 4
+type Gap = u8 where it <= 7
+type Words = List<(Gap, Word)> where it.size <= 12
+
+test "whenever the operator types, each notice is true and on time" (
+  words: Words,
+  cycle: MiddleCycle,
+  pause: Gap,
+  jam: Gap,
+) with scenarios {
+  with_carousel(() => {
+    sim.set_max_delay(0ms)
+    write_file("one.job", one_lap_job("size M 1\nlimit wet 9999\nlimit heat 9999"))
+    process = start_command("run one.job --speed 1 --pause {cycle}:{pause} --jam {cycle}:1:{jam}")
+    var told = Told { timeline: timeline(cycle, pause, jam) }
+    told.begin_second()
+    wait(500ms)
+
+    // The last word lets the run end, which shows that the press moved just when it should have.
+    for (gap, word) in words + [(Gap(7), Word.resume)] {
+      pass_seconds(process, edit told, gap)
+      if told.is_over { break }
+      process.type_text("{word.name}\n")
+      told.hear(word)
+      wait(1ms)
+      expect process.stderr() == told.text
+    }
+
+    pass_seconds(process, edit told, told.timeline.size + 1)
+    expect told.is_over
+  })
+}
+
+fn pass_seconds(process: HostProcess, edit told: Told, seconds: Int) {
+  for _ in 0..seconds {
+    if told.is_over { return }
+    wait(1s)
+    told.begin_second()
+    expect process.stderr() == told.text and (process.exit_code() is not none) == told.is_over
+  }
+}
+
 test "watch marks only the shirts that were worked on" with scenarios {
   with_carousel(() => {
     expect run_command("run team.job --watch").stdout.lines()[7].words().list()

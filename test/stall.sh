@@ -1,5 +1,6 @@
 #!/bin/sh
-# Halts the built program, $PROGRAM, while nobody reads what --watch prints, as under `| less`.
+# Pauses and halts the built program, $PROGRAM, while nobody reads what --watch prints, as under
+# `| less`.
 set -eu
 
 # A color whose name is longer than a pipe can hold makes the output stall in the first cycle.
@@ -43,6 +44,13 @@ expect_halt_in_first_cycle() {
 }
 
 start_stalled
+echo halt >&3
+expect_halt_in_first_cycle
+
+# The press is still while it waits for the reader, and says so.
+start_stalled
+echo pause >&3
+await_notice 'paused: the press is still'
 echo halt >&3
 expect_halt_in_first_cycle
 
