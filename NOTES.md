@@ -1,8 +1,7 @@
 # Notes
 
 ## Open questions
-SPEC.md is silent on these. Each says what the program does until the owner decides.
-- **When should the press say "paused"?** As soon as it's typed, while a stroke or a turn may still have seconds to run. Nothing says when the press is still. The alternative is a second notice.
+None.
 
 ## Rules that must always hold
 1. The wheel never turns until every station has confirmed that it's clear.
@@ -12,6 +11,7 @@ SPEC.md is silent on these. Each says what the program does until the owner deci
 5. Every spoiled shirt is replaced in its own size, and I never get more than I ordered.
 6. No shirt rides more laps than it needs, given the cooling that it lost.
 7. Nothing starts to move while the press is paused or after it's halted.
+8. Once the press says that it's still, nothing moves until I type `resume`.
 
 ## Other rules
 - Cooling is counted in stops at a cooling station. Riding past other stations doesn't count.
@@ -27,7 +27,7 @@ SPEC.md is silent on these. Each says what the program does until the owner deci
 - A `--jam` begins when the press first tries to turn in that cycle. It may clear during a later pause, but time spent paused doesn't count toward the jam limit.
 - If a station or the wheel doesn't answer within a minute, the press halts. The command isn't sent again, since it may have been carried out.
 - If the input ends during a typed pause, the press halts, since nobody can resume. Otherwise the end of the input changes nothing.
-- If the reader of `--watch` falls behind, the press waits for it, and still takes commands. That wait doesn't count toward any limit, and nor does time spent suspended, as by Ctrl-Z.
+- If the reader of `--watch` falls behind, the press waits for it, and still takes commands. A pause gets its "paused" then too, within a tenth of a real second. That wait doesn't count toward any limit, and nor does time spent suspended, as by Ctrl-Z.
 - `resume` doesn't cut short a `--pause`. Two that are given for one cycle overlap.
 - A pause or a jam runs at most 1,000 times as fast as real time, whatever the speed.
 - `--fault-percent` goes up to 99, since at 100 no order could be filled.

@@ -48,6 +48,8 @@ Type one of these, and Enter. A station that is at work always ends its stroke f
 | `stop` | A normal stop: loads nothing new, and finishes the shirts on the wheel. So do Ctrl-C, SIGTERM and SIGHUP. |
 | `halt` | Ends the run, and loses the shirts on the wheel. So does a second Ctrl-C. |
 
+Each `pause` is answered on standard error with "pausing: wait until the press is still". **Don't reach in until it says "paused: the press is still".** That comes when the stroke or the turn has ended, or within a second on the press's clock if it's already standing. Several pauses that are typed before then get one such line, and there's none if `resume`, a halt or the end of the run comes first. A `--pause` prints neither.
+
 A command can be late in two cases. If the program is suspended, it may load one more shirt before it hears a signal that was sent meanwhile. And while a notice can't be written, because standard error is full or the terminal is frozen, later commands wait, and two Ctrl-Cs among them count as one.
 
 Cycles and stations count from 1. Seconds are on the press's clock, so at the default speed, a pause of one real second is about 100 of them.

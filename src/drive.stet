@@ -1,5 +1,6 @@
 // The controller, which fires the stations together and turns the wheel when all are clear.
 import tasks
+import ./operator
 import ./panel { Panel }
 import ./press { Press }
 import ./route
@@ -11,9 +12,9 @@ pub type Halt = jammed(station: Size) | silent_station(station: Size) | wheel_fa
 pub type Ending = filled | stopped | halted(Halt)
 
 // Is told what each station did, once in each cycle, when all have finished. The press waits for
-// it.
+// it, and is still meanwhile, unless a station that didn't answer may be at work.
 pub port Display {
-  show(wheel: Wheel, actions: [Action?]) within forever -> shown
+  show(wheel: Wheel, actions: [Action?], is_still: Bool) within forever -> shown
 }
 
 spec fn was_stop_ordered() -> Bool {
@@ -31,7 +32,7 @@ spec fn is_panel_fresh() -> Bool {
 }
 
 spec fn is_panel_read_since_shown() -> Bool {
-  after Display.show(_, _) returned _ { Panel.orders called }
+  after Display.show(_, _, _) returned _ { Panel.orders called }
 }
 
 // Whether the wheel has turned, and every station has answered, each time that it was told to.
@@ -57,7 +58,7 @@ spec fn is_reason(halt: Halt) -> Bool {
 }
 
 // Runs the press until the wheel is finished or the press halts.
-pub fn drive(edit wheel: Wheel) -> Ending uses Press, Panel, Display, tasks {
+pub fn drive(edit wheel: Wheel) -> Ending uses Press, Panel, Display, Stderr, tasks {
   proved require wheel.acted.is_empty()  // It starts at the beginning of a cycle.
 
   claim never uses Press.turn except [turn_if_clear]
@@ -162,6 +163,7 @@ fn obey_panel(edit wheel: Wheel) {
     if orders.is_halted { fail Halt.by_operator }
     if orders.is_stopped { wheel.stop() }
     if not orders.is_paused { return }
+    operator.confirm_pause()
     stand(edit wheel)
   }
 }
@@ -215,10 +217,10 @@ fn fire_stations(edit wheel: Wheel) {
     if planned is some(action) { wheel.record(station, action, faults[station]) }
   }
 
-  _ = Display.show(wheel, actions)
-
   // The command may yet be carried out, even after the station has said that it's clear.
-  if faults.find(:no_answer) is some(station) { fail Halt.silent_station(station) }
+  silent_station = faults.find(:no_answer)
+  _ = Display.show(wheel, actions, is_still: silent_station is none)
+  if silent_station is some(station) { fail Halt.silent_station(station) }
 }
 
 // Returns each station's fault, if it had one.

@@ -447,7 +447,7 @@ test "a typed pause holds the press, even through a stop, until it's resumed" wi
     process = start_long_order()
     process.type_text("pause\nstop\n")
     expect process.wait_for_exit(10m) is none
-    expect process.stderr().contains("still paused")
+    expect process.stderr().contains("the pause still holds")
 
     process.type_text("resume\n")
     expect process.wait_for_exit(1m) == 1
@@ -474,6 +474,27 @@ test "the press doesn't say paused until its stations have ended their strokes" 
     expect process.stderr() == "{pausing}{paused}"
     process.type_text("resume\n")
     expect process.wait_for_exit(10m) == 0
+  })
+}
+
+test "a pause at the end of the input is answered, and then halts" with scenarios {
+  with_carousel(() => {
+    write_file("a.job", two_heater_job("size M 1"))
+    done = run_command("run a.job --pause 1:500", input: "pause\n")
+    expect done.exit_code == 3 and done.stdout.contains("Halted by the operator after 1 cycle.")
+    expect done.stderr.starts_with(pausing)
+  })
+}
+
+test "a stroke's row comes before the notice that the press is still" with scenarios {
+  with_carousel(() => {
+    sim.set_max_delay(0ms)
+    process = start_command("run team.job --speed 1 --watch", has_terminal: true)
+    wait(1s)
+    process.type_text("pause\r")
+    wait(1m)
+    lines = process.terminal_output().lines().map(line => "{line.trim()}\n")
+    expect lines[lines.size - 2].starts_with("1  #1*") and lines.last() == paused
   })
 }
 

@@ -74,7 +74,16 @@ fn push(button: Button) {
 
   Panel.push(button)
   io.print_error("carousel: {button.notice}")
-  if button is :stop and Panel.is_held() { io.print_error("carousel: still {Button.pause.notice}") }
+  if button is :stop and Panel.is_held() {
+    io.print_error("carousel: the pause still holds: type resume to go on")
+  }
+}
+
+// Tells an operator who has typed pause that it's safe to reach in. The press has to be still.
+pub fn confirm_pause() {
+  if Panel.take_new_pause() {
+    io.print_error("carousel: paused: the press is still, type resume to go on")
+  }
 }
 
 fn explain_buttons() {

@@ -3,7 +3,7 @@
 import ./mishaps { Cycle, Pause }
 
 pub table Button | notice: Str {
-  pause          | "paused: type resume to go on"
+  pause          | "pausing: wait until the press is still"
   resume         | "resuming"
   stop           | "stopping: nothing more is loaded, and the shirts on the wheel are finished"
   halt           | "halting: the shirts on the wheel are lost"
@@ -15,6 +15,7 @@ pub type Controls {
   stop_cycle: Cycle?,   // when stop pushes itself
   pauses: List<Pause>,  // which begin and end by themselves
   pushed: Orders = Orders {},
+  is_pause_new: Bool = false,  // whether one has been pushed since take_new_pause was last called
 }
   // Nothing calls off a stop or a halt, or changes the schedule.
   claim every method {
@@ -24,7 +25,7 @@ pub type Controls {
       and @pauses == old @pauses
   }
 
-pub shared port Panel = Controls { push, is_held, orders }
+pub shared port Panel = Controls { push, is_held, take_new_pause, orders }
 
 pub fn Controls.new(stop_cycle: Cycle? = none, take pauses: List<Pause> = []) -> Controls {
   claim result.stop_cycle == stop_cycle and result.pauses == old pauses
@@ -39,7 +40,10 @@ fn Controls.push(edit self, button: Button) {
   claim @pushed.is_paused == (button is :pause or (old @pushed.is_paused and button is not :resume))
 
   match button {
-    :pause => @pushed.is_paused = true
+    :pause => {
+      @pushed.is_paused = true
+      @is_pause_new = true
+    }
     :resume => @pushed.is_paused = false
     :stop => @pushed.is_stopped = true
     :halt => @pushed.is_halted = true
@@ -48,6 +52,9 @@ fn Controls.push(edit self, button: Button) {
 
 // Whether the press is waiting for someone to push resume.
 fn Controls.is_held(self) -> Bool { @pushed.is_paused and not @pushed.is_halted }
+
+// Whether a pause holds the press, and the operator has yet to be told that it's still.
+fn Controls.take_new_pause(edit self) -> Bool { replace(edit @is_pause_new, false) and @is_held() }
 
 fn Controls.orders(self, cycle: Int, seconds_stood: Int) -> Orders {
   claim result.is_halted == @pushed.is_halted

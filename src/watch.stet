@@ -1,5 +1,6 @@
 // Shows the wheel as it runs, with a row for each cycle and a column for each station.
 import io
+import tasks
 import unicode
 import ./drive { Display }
 import ./job { Job }
@@ -7,19 +8,31 @@ import ./operator
 import ./wheel { Action, Pallet, Wheel }
 
 const narrowest_column = 6
+const panel_interval = 100ms  // between looks at the panel, while a row waits for its reader
 
 pub data Watch { is_on: Bool }
 
 pub Watch is Display {
-  fn show(edit self, wheel: Wheel, actions: [Action?]) -> Display.show {
+  fn show(edit self, wheel: Wheel, actions: [Action?], is_still: Bool) -> Display.show {
     if not @is_on { return :shown }
-    io.write_stdout(cycle_text(wheel, actions)) catch e {
+    write_row(cycle_text(wheel, actions), is_still) catch e {
       @is_on = false
       operator.stop_for_lost_output(e)
     }
 
     :shown
   }
+}
+
+// The reader may keep the controller waiting for ever, so a pause is confirmed from here meanwhile.
+fn write_row(text: Str, is_still: Bool) {
+  if not is_still { return io.write_stdout(text) }
+  tasks.cancel_when(
+    () => io.write_stdout(text),
+    () => {
+      while tasks.sleep(panel_interval) is :woke { operator.confirm_pause() }
+    },
+  )
 }
 
 fn cycle_text(wheel: Wheel, actions: [Action?]) -> Text {
