@@ -77,11 +77,12 @@ The numbers are those of the rules in NOTES.md. The proofs are about the control
 5. No size gets more than was ordered, and "Order filled" means exactly as many. Until a stop, a bare pallet at the loader gets a shirt while any size is short. A run only ends short after a stop, a halt, a jam that outlasts its limit, a silent station or a failure of the wheel. That a run ends at all is only tested.
 6. No route through the stations has fewer laps than the one that `plan` works out. In a run, each shirt that isn't spoiled and hasn't lost its cooling gets each step just where that route says, and each good one that never lost it rode exactly its laps. Once a shirt has lost its cooling, no route from there would finish it in fewer laps than it rides. A finished or spoiled shirt comes off at the unloader's next stroke.
 7. The panel keeps a halt for good, and a typed pause until `resume` is typed. No signal lifts one. The controller reads the panel again after each stroke, turn, second of standing and row of `--watch`, and fires or turns nothing if it says pause or halt. A command that comes just after that reading takes effect when the stroke or the turn has ended.
+8. The press is only said to be still while a typed pause holds it, and every stroke and turn has been answered as ended. From then on the panel says pause until `resume` is typed, and nothing is fired or turned without a new reading of it. That the notice comes, and comes on time, is only tested.
 
 ## What's only tested
 - That the records match the garments, that a run ends, and that a spoiled shirt rides no more laps than it would have if it were good. The controller is run on generated jobs, against a second press that keeps its own record of each garment, and of when and how it was damaged. It's also run with lost and late commands, and with the operator racing the stations.
 - That typing and signals reach the panel. The whole command is run against a generated operator, and with its output stalled or closed. The compiler does check that a wait for standard output can't hold up the listening.
-- The printed text. The report is read back and compared with the controller's account.
+- The printed text. The notices are compared each second with a timeline of the press's movements. The report is read back and compared with the controller's account.
 - Reading the job and the options, the order in which sizes are loaded, and the simulated press.
 
 No rule rests on a check at run time. Some indexes and counters are checked there, and one that failed would end the program.

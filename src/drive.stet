@@ -35,6 +35,10 @@ spec fn is_panel_read_since_shown() -> Bool {
   after Display.show(_, _, _) returned _ { Panel.orders called }
 }
 
+spec fn is_panel_read_since_confirmed() -> Bool {
+  after operator.confirm_pause() returned _ { Panel.orders called }
+}
+
 // Whether the wheel has turned, and every station has answered, each time that it was told to.
 spec fn is_press_answering() -> Bool {
   every Press.turn() returned answer { answer is :turned }
@@ -88,6 +92,19 @@ pub fn drive(edit wheel: Wheel) -> Ending uses Press, Panel, Display, Stderr, ta
 
   // Those are its only waits.
   claim never uses tasks except [Press, Display, tasks.map_index]
+
+  // The press is only said to be still once each stroke and turn is known to be over. Only
+  // fire_together goes on while one is under way.
+  claim before operator.confirm_pause() { is_press_answering() } except [Display]
+  claim before Display.show(_, _, is_still) {
+    if is_still { is_press_answering() }
+  }
+
+  claim never uses tasks except [Press, Display, fire_together]
+
+  // After that, nothing moves until the panel has been read again.
+  claim before Press.fire(_, _, _) { is_panel_read_since_confirmed() } except [Display]
+  claim before Press.turn() { is_panel_read_since_confirmed() } except [Display]
 
   // The wheel never turns while a station that didn't answer may still be at work.
   claim before Press.turn() { is_press_answering() }
@@ -147,7 +164,11 @@ fn obey_panel(edit wheel: Wheel) {
       and seconds_stood == (old wheel).seconds_stood + Press.stand.calls.size
   }
 
-  claim if succeeds { may_move() and is_press_answering() }
+  claim before operator.confirm_pause() { is_press_answering() }
+  claim if succeeds {
+    may_move() and is_press_answering() and is_panel_read_since_confirmed()
+  }
+
   claim if succeeds {
     after Press.stand() returned _ { Panel.orders called }
   }
@@ -191,6 +212,9 @@ fn fire_stations(edit wheel: Wheel) {
   }
 
   claim before Press.fire(cycle, _, _) { cycle == (old wheel).cycle }
+  claim before Display.show(_, _, is_still) {
+    if is_still { is_press_answering() }
+  }
 
   // Each station that has work is fired once and recorded once, even if another doesn't answer.
   claim every station in 0..wheel.pallets.size {
@@ -213,6 +237,7 @@ fn fire_stations(edit wheel: Wheel) {
   // The loader comes first, since a loss at another station could change which size is next.
   for station, planned in actions {
     invariant every later in station..actions.size { wheel.action_at(later) == actions[later] }
+    invariant every earlier in wheel.acted { earlier < station }
 
     if planned is some(action) { wheel.record(station, action, faults[station]) }
   }
@@ -224,7 +249,7 @@ fn fire_stations(edit wheel: Wheel) {
 }
 
 // Returns each station's fault, if it had one.
-fn fire_together(cycle: Int, actions: [Action?]) -> List<Cause?> {
+fn fire_together(cycle: Int, actions: [Action?]) -> List<Cause?> uses Press.fire, tasks {
   claim result.size == actions.size
   claim every station in 0..actions.size {
     if actions[station] is some(action) {
@@ -261,6 +286,8 @@ fn turn_when_clear(edit wheel: Wheel) {
   proved require wheel.is_work_done()
 
   claim before Press.turn() { may_move() and is_panel_fresh() and is_press_answering() }
+  claim before Press.turn() { is_panel_read_since_confirmed() }
+  claim before operator.confirm_pause() { is_press_answering() }
   claim before Panel.orders(cycle, _) { cycle == (old wheel).cycle and Press.turn.calls.size == 0 }
   claim if succeeds { is_press_answering() and wheel.acted.is_empty() }
   claim if fails halt { is_reason(halt) }

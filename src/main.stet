@@ -65,6 +65,10 @@ claim never uses operator.push except [
   operator.stop_for_lost_output,
 ]
 
+// The press is only said to be still where the controller is proved to have left it so.
+claim never uses operator.confirm_pause except [drive.obey_panel, Display]
+claim never uses Display except [drive.drive]
+
 const exit_bad_input: u8 = 2
 
 table exit_code(ending: Ending) -> u8 {

@@ -81,6 +81,9 @@ fn push(button: Button) {
 
 // Tells an operator who has typed pause that it's safe to reach in. The press has to be still.
 pub fn confirm_pause() {
+  claim before io.print_error(_) { last Panel.take_new_pause() returned true }
+  claim never uses tasks  // After a wait, that answer could be out of date.
+
   if Panel.take_new_pause() {
     io.print_error("carousel: paused: the press is still, type resume to go on")
   }

@@ -38,6 +38,7 @@ fn Controls.push(edit self, button: Button) {
   claim @pushed.is_stopped == (button is :stop or old @pushed.is_stopped)
   claim @pushed.is_halted == (button is :halt or old @pushed.is_halted)
   claim @pushed.is_paused == (button is :pause or (old @pushed.is_paused and button is not :resume))
+  claim @is_pause_new == (button is :pause or old @is_pause_new)
 
   match button {
     :pause => {
@@ -54,7 +55,12 @@ fn Controls.push(edit self, button: Button) {
 fn Controls.is_held(self) -> Bool { @pushed.is_paused and not @pushed.is_halted }
 
 // Whether a pause holds the press, and the operator has yet to be told that it's still.
-fn Controls.take_new_pause(edit self) -> Bool { replace(edit @is_pause_new, false) and @is_held() }
+fn Controls.take_new_pause(edit self) -> Bool {
+  claim result == (old @is_pause_new and @pushed.is_paused and not @pushed.is_halted)
+  claim @pushed == old @pushed and not @is_pause_new
+
+  replace(edit @is_pause_new, false) and @is_held()
+}
 
 fn Controls.orders(self, cycle: Int, seconds_stood: Int) -> Orders {
   claim result.is_halted == @pushed.is_halted
@@ -92,4 +98,19 @@ pub fn is_button_kept(
     :pause => orders.is_paused or later.has(:resume)
     :resume => true
   }
+}
+
+// Once the operator has been told that the press is still, every answer says pause until resume is
+// pushed.
+pub fn is_stillness_kept(
+  take controls: Controls,
+  later: [Button],
+  cycle: Int,
+  seconds_stood: Int,
+) -> Bool {
+  claim result
+
+  if not controls.take_new_pause() { return true }
+  for next in later { controls.push(next) }
+  controls.orders(cycle, seconds_stood).is_paused or later.has(:resume)
 }

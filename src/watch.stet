@@ -14,6 +14,8 @@ pub data Watch { is_on: Bool }
 
 pub Watch is Display {
   fn show(edit self, wheel: Wheel, actions: [Action?], is_still: Bool) -> Display.show {
+    claim before operator.confirm_pause() { is_still }
+
     if not @is_on { return :shown }
     write_row(cycle_text(wheel, actions), is_still) catch e {
       @is_on = false
