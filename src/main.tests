@@ -498,6 +498,17 @@ test "a stroke's row comes before the notice that the press is still" with scena
   })
 }
 
+const still_scheduled = "carousel: a --pause is holding the press, and will end by itself\n"
+
+test "resume doesn't say resuming while a --pause holds the press" with scenarios {
+  with_carousel(() => {
+    write_file("a.job", two_heater_job("size M 1"))
+    done = run_command("run a.job --pause 1:500", input: "resume\nhalt\n")
+    expect done.exit_code == 3 and done.stdout.contains("Halted by the operator after 1 cycle.")
+    expect done.stderr == "{still_scheduled}carousel: halting: the shirts on the wheel are lost\n"
+  })
+}
+
 test "resume doesn't call off a stop or a halt that the controller has yet to see" with scenarios {
   with_carousel(() => {
     (word, exit_code, headline) = each(
