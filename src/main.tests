@@ -683,7 +683,8 @@ fn timeline(cycle_held: Int, pause: Int, jam: Int) -> List<Second> {
 // What the operator should have been told so far.
 type Told {
   timeline: List<Second>,
-  at: Int = 0,  // the next second in the timeline
+  at: Int = 0,           // the next second in the timeline
+  now: Second = :first,  // the one that's going by, or waiting to
   is_paused: Bool = false,
   is_waiting: Bool = false,  // to hear that the press is still
   is_halted: Bool = false,
@@ -692,18 +693,16 @@ type Told {
 }
 
 fn Told.begin_second(edit self) {
-  next = @timeline.get(@at)
-  if next is none or (@is_halted and next is not some(:moving)) {
-    @is_over = true
-    return
-  }
+  @now = @timeline.get(@at) else :first
+  @is_over = @at == @timeline.size or (@is_halted and @now is not :moving)
+  if @is_over { return }
 
-  if @is_waiting and next is not some(:moving) {
+  if @is_waiting and @now is not :moving {
     @text.add(paused)
     @is_waiting = false
   }
 
-  if not (@is_paused and next is some(:first)) { @at += 1 }
+  if not (@is_paused and @now is :first) { @at += 1 }
 }
 
 type Word = pause | resume | stop | halt
@@ -716,7 +715,7 @@ fn Told.hear(edit self, word: Word) {
       @is_waiting = true
     }
     :resume => {
-      @text.add("carousel: resuming\n")
+      @text.add(if @now is :scheduled { still_scheduled } else { "carousel: resuming\n" })
       @is_paused = false
       @is_waiting = false
     }
