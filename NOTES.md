@@ -28,7 +28,7 @@ None.
 - If a station or the wheel doesn't answer within a minute, the press halts. The command isn't sent again, since it may have been carried out.
 - If the input ends during a typed pause, the press halts, since nobody can resume. Otherwise the end of the input changes nothing.
 - If the reader of `--watch` falls behind, the press waits for it, and still takes commands. A pause gets its "paused" then too, within a tenth of a real second. That wait doesn't count toward any limit, and nor does time spent suspended, as by Ctrl-Z.
-- `resume` doesn't cut short a `--pause`. Two that are given for one cycle overlap.
+- `resume` doesn't cut short a `--pause`. While one holds the press, `resume` says so in place of "resuming", and still lifts a typed pause. Two that are given for one cycle overlap.
 - A pause or a jam runs at most 1,000 times as fast as real time, whatever the speed.
 - `--fault-percent` goes up to 99, since at 100 no order could be filled.
 - A color may have several stations and several layers. A size may only be listed once. If a limit is given twice, the last one counts.

@@ -73,6 +73,11 @@ fn push(button: Button) {
   claim before io.print_error(_) { Panel.push(button) called }
 
   Panel.push(button)
+  if button is :resume and Panel.is_pause_due() {
+    io.print_error("carousel: a --pause is holding the press, and will end by itself")
+    return
+  }
+
   io.print_error("carousel: {button.notice}")
   if button is :stop and Panel.is_held() {
     io.print_error("carousel: the pause still holds: type resume to go on")

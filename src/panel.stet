@@ -16,6 +16,10 @@ pub type Controls {
   pauses: List<Pause>,  // which begin and end by themselves
   pushed: Orders = Orders {},
   is_pause_new: Bool = false,  // whether one has been pushed since take_new_pause was last called
+
+  // Where the controller was when it last asked for orders.
+  cycle: Int = 1,
+  seconds_stood: Int = 0,
 }
   // Nothing calls off a stop or a halt, or changes the schedule.
   claim every method {
@@ -25,7 +29,7 @@ pub type Controls {
       and @pauses == old @pauses
   }
 
-pub shared port Panel = Controls { push, is_held, take_new_pause, orders }
+pub shared port Panel = Controls { push, is_held, take_new_pause, is_pause_due, orders }
 
 pub fn Controls.new(stop_cycle: Cycle? = none, take pauses: List<Pause> = []) -> Controls {
   claim result.stop_cycle == stop_cycle and result.pauses == old pauses
@@ -62,17 +66,24 @@ fn Controls.take_new_pause(edit self) -> Bool {
   replace(edit @is_pause_new, false) and @is_held()
 }
 
-fn Controls.orders(self, cycle: Int, seconds_stood: Int) -> Orders {
+// Whether one of the pauses that end by themselves is holding the press.
+fn Controls.is_pause_due(self) -> Bool {
+  @pauses.any(pause => pause.cycle == @cycle and @seconds_stood < pause.seconds)
+}
+
+fn Controls.orders(edit self, cycle: Int, seconds_stood: Int) -> Orders {
+  claim identical(self, Controls { ..old self, cycle, seconds_stood })
   claim result.is_halted == @pushed.is_halted
   claim result.is_stopped == (@pushed.is_stopped or (@stop_cycle is some(due) and due <= cycle))
   claim result.is_paused
     == (@pushed.is_paused
       or any pause in @pauses { pause.cycle == cycle and seconds_stood < pause.seconds })
 
-  is_pause_due = @pauses.any(pause => pause.cycle == cycle and seconds_stood < pause.seconds)
+  @cycle = cycle
+  @seconds_stood = seconds_stood
   is_stop_due = @stop_cycle is some(stop_cycle) and cycle >= stop_cycle
   Orders {
-    is_paused: @pushed.is_paused or is_pause_due,
+    is_paused: @pushed.is_paused or @is_pause_due(),
     is_stopped: @pushed.is_stopped or is_stop_due,
     is_halted: @pushed.is_halted,
   }
