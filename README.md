@@ -71,7 +71,7 @@ The numbers are those of the rules in NOTES.md. The proofs are about the control
 1. The wheel is only turned right after every station has confirmed that it's clear, with no firing or waiting in between. It's never turned again once a station has failed to answer.
 2. A shirt only counts as good if its record has each layer exactly once and in order, each followed by its drying and cooling.
    - In each cycle, a station with work is fired once, for the step that's next for its shirt. Its own answer is recorded, once, and anything but "done" spoils the shirt. The record of the wheel turns just when the press says that the real one has.
-   - A standstill spoils just the shirts that pass the wet or the heat limit. One that passes the warm limit under a heater has all of its latest layer's cooling taken off its record, and nothing else. No other shirt's record changes, and no number or size does. Time here is the seconds that the controller has told the press to stand.
+   - A standstill spoils just the shirts that pass the wet or the heat limit. One that passes the warm limit under a heater has all of its latest layer's cooling taken off its record, and nothing else. No other shirt's record changes, and no number or size does. So no good shirt got a color, or came off, without its full cooling since it last stood there too long. Time here is the seconds that the controller has told the press to stand.
 3. The panel keeps a stop for good, whatever is pushed next. Once the controller has seen it, it loads nothing, and the other stations go on as before. Unless it halts, a run doesn't end with a shirt on the wheel.
 4. At the end, each shirt that was loaded is either good or in the list of losses, exactly once, in the size that it was loaded in. A loss has the cycle, the station and the cause, and is never changed. Printing the list is only tested.
 5. No size gets more than was ordered, and "Order filled" means exactly as many. Until a stop, a bare pallet at the loader gets a shirt while any size is short. A run only ends short after a stop, a halt, a jam that outlasts its limit, a silent station or a failure of the wheel. That a run ends at all is only tested.
