@@ -12,15 +12,22 @@ None.
 6. No shirt rides more laps than it needs, given the cooling that it lost.
 7. Nothing starts to move while the press is paused or after it's halted.
 8. Once the press says that it's still, nothing moves until I type `resume`.
+9. No good shirt came off wet, or had any layer stand wet for longer than the wet limit.
+10. Between wipes, no more than the job's number of shirts are printed on wet ink, and no wipe happens with a shirt on the wheel.
 
 ## Other rules
 - Cooling is counted in stops at a cooling station. Riding past other stations doesn't count.
 - A standstill spoils the shirts with wet ink and those under a heater, each after a time that the job sets. A wait for a jam counts the same as a pause.
+- A wet shirt that needs another color rides past heaters and coolers, which don't fire, and into another lap if it must. Its wet time goes by its oldest wet layer.
+- Such a shirt is spoiled if it stands under a heater for longer than the warm limit in one cycle. If a shirt passes several limits in one second, the cause is the first of: scorched, skinned over, set under the heater.
 - A normal stop doesn't lift a pause. Someone may have a hand in the press, so it stays still until it's resumed.
 - Replacements have no limit. Blanks never run out, so an order that keeps failing runs until it's stopped.
 - A fault at the unloader loses the shirt and leaves a bare pallet, which is loaded as usual.
 - If the `--watch` output is closed or can't be written, the press makes a normal stop, since the report would be lost too.
-- Sizes are loaded in the order of the job file. A replacement goes on the next bare pallet, ahead of later sizes.
+- Sizes are loaded in the order of the job file. A replacement goes on the next pallet that's loaded, ahead of later sizes, and may have to wait for the next batch.
+- A shirt counts toward a wipe once, when a station first prints on its wet ink, even with a fault. The loader leaves a pallet bare if, as the stations are about to fire, those counted and the unspoiled ones that have yet to count make a full batch.
+- A wipe begins when a full batch has counted, every pallet is bare and there's a shirt to load. It comes at the start of the cycle, after any pause, and the loader works in that same cycle. None begins after a stop.
+- Time spent paused doesn't count toward a wipe, and `resume` shortens neither a wipe nor a jam. A stop lets a wipe end. A halt cuts it short, and it isn't counted. That goes for its last second too, and for a pause that's typed in that second.
 - Any fault spoils its shirt, even at the loader, a cooler or the unloader. A spoiled shirt gets no more work, and comes off when it next reaches the unloader.
 - A shirt that's spoiled during a normal stop isn't replaced. A stop can't be called off. If the order is filled anyway, it counts as filled.
 - Only standing still counts toward the wet, warm and heat limits, and riding doesn't. A heater stays hot while the press stands, even if it wasn't fired.
@@ -29,6 +36,6 @@ None.
 - If the input ends during a typed pause, the press halts, since nobody can resume. Otherwise the end of the input changes nothing.
 - If the reader of `--watch` falls behind, the press waits for it, and still takes commands. A pause gets its "paused" then too, within a tenth of a real second. That wait doesn't count toward any limit, and nor does time spent suspended, as by Ctrl-Z.
 - `resume` doesn't cut short a `--pause`. While one holds the press, `resume` says so in place of "resuming", and still lifts a typed pause. Two that are given for one cycle overlap.
-- A pause or a jam runs at most 1,000 times as fast as real time, whatever the speed.
+- A pause, a jam or a wipe runs at most 1,000 times as fast as real time, whatever the speed.
 - `--fault-percent` goes up to 99, since at 100 no order could be filled.
-- A color may have several stations and several layers. A size may only be listed once. If a limit is given twice, the last one counts.
+- A color may have several stations and several layers. A size may only be listed once. If a limit or `wipe` is given twice, the last one counts.
