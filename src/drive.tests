@@ -189,7 +189,7 @@ fn Story.job(self) -> Job {
   rng.shuffle(edit middle)
   Job.new(
     [Station.load] + middle + [Station.unload],
-    @all_inks().map(((color, cooling_stops)) => Ink { color: color.name, cooling_stops }),
+    @all_inks().map(((color, stops)) => Ink { color: color.name, finish: :dried(stops) }),
     [
       OrderLine { size_name: "S", wanted: 1 + @sizes.0 },
       OrderLine { size_name: "L", wanted: 1 + 3 * @sizes.1 },

@@ -8,8 +8,10 @@ pub type Station = load | work(Step) | empty | unload
 pub type CoolingStops = Int where 0 <= it <= 100
 pub type Quantity = Int where 1 <= it <= 1_000_000_000
 
-// A layer of ink, which is printed, dried, and then cooled for some stops.
-pub data Ink { color: Text, cooling_stops: CoolingStops }
+// A layer of ink is either left wet for the next, or dried and then cooled for some stops.
+pub type Finish = wet | dried(cooling_stops: CoolingStops)
+
+pub data Ink { color: Text, finish: Finish }
 
 pub data OrderLine { size_name: Text, wanted: Quantity }
 
@@ -33,13 +35,14 @@ pub type Job {
   claim is_loop(@stations)
   claim every step in @recipe { @stations.has(:work(step)) }
   claim dries_before_cooling(@recipe)
+  claim @recipe.last() is not some(:print(_))
 
 // Whether no cooling comes straight after a print, so that a shirt which loses it isn't wet again.
 spec fn dries_before_cooling(recipe: [Step]) -> Bool {
   every at in 1..recipe.size { recipe[at] is not :cool or recipe[at - 1] is not :print(_) }
 }
 
-pub type Unworkable = bad_ends | no_inks | no_sizes | no_station(Step)
+pub type Unworkable = bad_ends | no_inks | ends_wet | no_sizes | no_station(Step)
 
 pub fn Job.new(
   take stations: List<Station>,
@@ -55,12 +58,13 @@ pub fn Job.new(
   // Only a job that the press can't do is refused.
   claim succeeds
     == (is_loop(old stations)
-      and inks.size > 0
+      and inks.last() is some(Ink { finish: :dried(_), .. })
       and (old order).size > 0
       and every step in layers(inks) { (old stations).has(:work(step)) })
 
   if not is_loop(stations) { fail Unworkable.bad_ends }
-  if inks.is_empty() { fail Unworkable.no_inks }
+  last_ink = inks.last() else fail Unworkable.no_inks
+  if last_ink.finish is :wet { fail Unworkable.ends_wet }
   if order.is_empty() { fail Unworkable.no_sizes }
 
   recipe = recipe_for(inks)
@@ -78,11 +82,13 @@ fn is_loop(stations: [Station]) -> Bool {
   }
 }
 
-// Each ink once and in order, followed by its drying and all of its cooling.
+// Each ink once and in order. One that isn't left wet is followed by its drying and all of its
+// cooling.
 spec fn layers(inks: [Ink]) -> [Step] {
-  inks.flat_map(
-    ink => [Step.print(ink.color), Step.dry] + range_list(0, ink.cooling_stops).map(_ => Step.cool)
-  )
+  inks.flat_map(ink => match ink.finish {
+    :wet => [Step.print(ink.color)]
+    :dried(stops) => [Step.print(ink.color), Step.dry] + range_list(0, stops).map(_ => Step.cool)
+  })
 }
 
 fn recipe_for(inks: [Ink]) -> List<Step> {
@@ -92,8 +98,10 @@ fn recipe_for(inks: [Ink]) -> List<Step> {
   var recipe = List<Step>()
   for ink in inks {
     recipe.push(:print(ink.color))
-    recipe.push(:dry)
-    recipe.grow_by(ink.cooling_stops, :cool)
+    if ink.finish is :dried(cooling_stops) {
+      recipe.push(:dry)
+      recipe.grow_by(cooling_stops, :cool)
+    }
   }
 
   recipe
@@ -121,6 +129,7 @@ pub Unworkable is Shown {
     match self {
       :bad_ends => "the first station, and no other, has to load, and the last has to unload"
       :no_inks => "there are no inks"
+      :ends_wet => "the last ink has to be dried"
       :no_sizes => "there are no sizes"
       :no_station(step) => "the inks need a line `station {step.label()}`"
     }

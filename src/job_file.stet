@@ -6,7 +6,7 @@ pub data BadLine { number: Int, mistake: Mistake }
 pub table Mistake   | message: Str {
   unknown_line      | "expected a line that starts with station, ink, size or limit"
   bad_station       | "a station is one of load, print COLOR, dry, cool, empty and unload"
-  bad_ink           | "expected `ink COLOR cool STOPS`, with 0 to 100 stops"
+  bad_ink           | "expected `ink COLOR cool STOPS`, with 0 to 100 stops, or `ink COLOR wet`"
   bad_size          | "expected `size NAME COUNT`, with a count from 1 to 1,000,000,000"
   bad_limit         | "expected `limit KIND SECONDS`, where the kind is wet, warm, heat or jam"
   repeated_size     | "this size is already in the order"
@@ -72,8 +72,11 @@ fn parse_station(words: [Str]) -> Station? {
 }
 
 fn parse_ink(words: [Str]) -> Ink? {
-  [color, "cool", stops] = words else return none
-  Ink { color, cooling_stops: try CoolingStops.of(try stops.to_int()) }
+  match words {
+    [color, "wet"] => Ink { color, finish: :wet }
+    [color, "cool", stops] => Ink { color, finish: :dried(try CoolingStops.of(try stops.to_int())) }
+    else => none
+  }
 }
 
 fn parse_limit(word: Str) -> Seconds {

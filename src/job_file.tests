@@ -1,4 +1,4 @@
-import ./job { Unworkable }
+import ./job { Step, Unworkable }
 
 const press = "station load\nstation print red\nstation dry\nstation cool\nstation unload\n"
 
@@ -7,6 +7,12 @@ test "a job is read past comments, blank lines, CR LF and a byte-order mark" {
   expect parsed.stations == [:load, :work(:print("red")), :work(:dry), :work(:cool), :unload]
   expect parsed.recipe == [:print("red"), :dry, :cool, :cool, :print("red"), :dry]
   expect parsed.order == [OrderLine { size_name: "M", wanted: 7 }]
+}
+
+test "wet inks share the drying and the cooling of the next ink that's dried" {
+  red = Step.print("red")
+  expect parse("{press}ink red cool 0\nink red wet\nink red wet\nink red cool 1\nsize M 1").recipe
+    == [red, :dry, red, red, red, :dry, :cool]
 }
 
 fn mistake_in(line: Str) -> Mistake? {
@@ -25,6 +31,8 @@ test mistake_in {
   "station print"     => :bad_station
   "station dry twice" => :bad_station
   "ink red"           => :bad_ink
+  "ink wet"           => :bad_ink
+  "ink red wet 1"     => :bad_ink
   "ink red cool -1"   => :bad_ink
   "ink red cool 101"  => :bad_ink
   "size L 0"          => :bad_size
@@ -47,6 +55,8 @@ test "a job that the press can't do is refused" {
   expect parse("{press}station empty\n{order}") fails Unworkable.bad_ends
   expect parse("{press}{press}{order}") fails Unworkable.bad_ends
   expect parse("{press}size M 1") fails Unworkable.no_inks
+  expect parse("{press}{order}ink red wet") fails Unworkable.ends_wet
+  expect parse("{press}ink blue wet\n{order}") fails Unworkable.no_station(:print("blue"))
   expect parse("{press}ink red cool 1") fails Unworkable.no_sizes
   expect parse("{press}{order}ink blue cool 1") fails Unworkable.no_station(:print("blue"))
   expect parse(press.replace("dry", "empty") + order) fails Unworkable.no_station(:dry)

@@ -442,6 +442,36 @@ test "a reheated shirt is still scorched at the heat limit" with scenarios {
   })
 }
 
+test "a wet shirt that needs another color rides past the heater and the cooler" with scenarios {
+  with_carousel(() => {
+    press = station_lines("print blue, print white, dry, cool, print red")
+    write_file("a.job", "{press}ink white wet\nink red wet\nink blue cool 1\nsize M 1")
+    expect run_command("plan a.job") == CommandResult {
+      stdout: """
+        Each shirt needs 2 laps.
+          lap 1: print white at 3, print red at 6
+          lap 2: print blue at 2, dry at 4, cool at 5
+
+        """,
+    }
+
+    lines = run_command("run a.job --watch").stdout.lines()
+    expect lines[2..16].map(row => row[5..].replace(".", "").replace(" ", "")).join(" ")
+      == "#1* #1 #1* #1 #1 #1* #1 #1 #1* #1 #1* #1* #1 off"
+  })
+}
+
+fn three_screen_job(rest: Str) -> Text {
+  "{station_lines("print red, print blue, print black, dry")}{rest}"
+}
+
+test "a job whose last ink is wet is refused" with scenarios {
+  with_carousel(() => {
+    write_file("a.job", three_screen_job("ink red cool 0\nink blue wet\nsize M 1"))
+    expect run_command("{each("plan", "run")} a.job") == refusal("the last ink has to be dried")
+  })
+}
+
 test "a typed pause holds the press, even through a stop, until it's resumed" with scenarios {
   with_carousel(() => {
     process = start_long_order()

@@ -17,4 +17,7 @@ test laps_for {
   "print a, dry, print b, dry", "a cool 0, b cool 0"       => 1
   "print a, dry, print b, dry", "b cool 0, a cool 0"       => 2
   "print a, dry, cool, print b, dry", "a cool 2, b cool 0" => 2
+  "print a, print b, dry", "a wet, b cool 0"               => 1
+  "print a, print b, dry", "b wet, a cool 0"               => 2
+  "print a, dry", "a wet, a wet, a cool 0"                 => 3
 }
