@@ -33,7 +33,7 @@ jobs/team-shirts.job is a sample. Names are single words, and `#` starts a comme
 | `ink COLOR cool STOPS` | The next layer. It's printed, dried, and then cooled for 0 to 100 stops at a cooling station. |
 | `ink COLOR wet` | A layer with no drying or cooling of its own. The next ink is printed on it wet, and the next drying dries them all. The last ink can't be wet. |
 | `size NAME COUNT` | Wants from 1 to a billion shirts of a size. |
-| `limit wet SECONDS` | How long in all the press may stand with a layer wet, before it skins over. 120 by default. |
+| `limit wet SECONDS` | How long in all the press may stand with a layer wet, before it skins over. Another print doesn't restart that time. 120 by default. |
 | `limit warm SECONDS` | How long it may stand in one cycle with a shirt under a heater, before that loses its cooling. 5 by default. |
 | `limit heat SECONDS` | How long it may stand with a shirt under a heater, before that scorches. 30 by default. |
 | `limit jam SECONDS` | How long to wait for the stations to clear, before the press halts. 300 by default. |

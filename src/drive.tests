@@ -159,6 +159,7 @@ data Story {
   extra_stations: AFew<Extra>,
   layout_seed: u8,
   inks: ((Color, Few), AFew<(Color, Few)>),
+  wet_inks: AFew<(Color, Few)>,  // each with the place where it goes in among the others
   sizes: (Few, Few),
   limits: (Brief, Brief, Brief),
   faults: List<(Early, Early)>,
@@ -167,7 +168,15 @@ data Story {
   stop_cycle: Early?,
 }
 
-fn Story.all_inks(self) -> List<(Color, Few)> { [@inks.0] + @inks.1 }
+fn Story.all_inks(self) -> List<Ink> {
+  var inks =
+    ([@inks.0] + @inks.1).map(((color, stops)) => Ink { color: color.name, finish: :dried(stops) })
+  for (color, at) in @wet_inks {
+    inks.insert(at % inks.size, Ink { color: color.name, finish: :wet })
+  }
+
+  inks
+}
 
 fn Story.job(self) -> Job {
   var middle: List<Station> = [
@@ -189,7 +198,7 @@ fn Story.job(self) -> Job {
   rng.shuffle(edit middle)
   Job.new(
     [Station.load] + middle + [Station.unload],
-    @all_inks().map(((color, stops)) => Ink { color: color.name, finish: :dried(stops) }),
+    @all_inks(),
     [
       OrderLine { size_name: "S", wanted: 1 + @sizes.0 },
       OrderLine { size_name: "L", wanted: 1 + 3 * @sizes.1 },
@@ -207,8 +216,10 @@ fn Story.troubles(self, station_count: Int) -> List<((Int, Int), Trouble)> {
 
 fn Story.expected_marks(self) -> List<Step> {
   var marks = List<Step>()
-  for (color, cooling_stops) in @all_inks() {
-    marks.append([:print(color.name), :dry])
+  for ink in @all_inks() {
+    marks.push(:print(ink.color))
+    :dried(cooling_stops) = ink.finish else continue
+    marks.push(:dry)
     for _ in 0..cooling_stops { marks.push(:cool) }
   }
 
@@ -250,6 +261,7 @@ fn expect_true_report(story: Story, more_pauses: [(Early, Brief)] = []) {
   perfect = machine.unloaded.filter(garment => not garment.is_damaged())
   everything = machine.unloaded + machine.garments.values()
   expect perfect.all(garment => garment.marks == story.expected_marks())
+  expect perfect.all(garment => garment.wet_layers.is_empty())
   expect perfect.all(garment => garment.laps == laps_needed(job, garment))
   expect everything.all(garment => garment.laps <= laps_needed(job, garment))
   for line in 0..2 {

@@ -17,7 +17,7 @@ pub data Garment {
   laps: Int = 0,
   marks: List<Step> = [],  // without any cooling that a heater has undone
   setbacks: List<Setback> = [],
-  wet_seconds: Int? = none,  // none while it's dry
+  wet_layers: List<Int> = [],  // how long each has stood
   heated_seconds: Int = 0,
   damage: Damage? = none,  // the first that it suffered
 }
@@ -90,8 +90,8 @@ fn Machine.end(edit self, station: Int, action: Action) -> Bool {
     :work(step) => {
       expect @stations[station] == :work(step)
       garment.marks.push(step)
-      if step is :print(_) { garment.wet_seconds = 0 }
-      if step is :dry { garment.wet_seconds = none }
+      if step is :print(_) { garment.wet_layers.push(0) }
+      if step is :dry { garment.wet_layers = [] }
     }
     :unload => {
       expect @stations[station] is :unload
@@ -127,8 +127,8 @@ fn Machine.tick(edit self) {
   for at, station in @stations {
     edit garment = @garments.get(@pallet_at(at)) else continue
     if station is :work(:dry) { garment.heated_seconds += 1 }
-    garment.wet_seconds = garment.wet_seconds.map(seconds => seconds + 1)
-    is_skinned = garment.wet_seconds is some(seconds) and seconds > @limits.wet
+    for edit seconds in garment.wet_layers { seconds += 1 }
+    is_skinned = garment.wet_layers.any(seconds => seconds > @limits.wet)
     if garment.heated_seconds > @limits.warm { garment.warm_up(at) }
     if garment.heated_seconds > @limits.heat { garment.suffer(@turns + 1, at, :scorched) }
     if is_skinned { garment.suffer(@turns + 1, at, :skinned_over) }

@@ -465,6 +465,29 @@ fn three_screen_job(rest: Str) -> Text {
   "{station_lines("print red, print blue, print black, dry")}{rest}"
 }
 
+const three_inks = "ink red wet\nink blue wet\nink black cool 0\n"
+
+test "the wet limit goes by a shirt's oldest wet layer" with scenarios {
+  with_carousel(() => {
+    write_file("a.job", three_screen_job("{three_inks}size M 2\nlimit wet 10"))
+    expect run_command("run a.job --pause 3:5 --pause 5:5").stdout.contains("No shirts were lost.")
+    expect run_command("run a.job --pause 3:6 --pause 5:5") == CommandResult {
+      stdout: """
+        Each shirt needs 1 lap.
+        Order filled after 10 cycles.
+
+        size   wanted  good  lost  short
+        M           2     2     1      0
+        total       2     2     1      0
+
+        lost shirt  size  cycle  station  cause
+        #1          M         5  5 (dry)  wet ink skinned over
+
+        """,
+    }
+  })
+}
+
 test "a job whose last ink is wet is refused" with scenarios {
   with_carousel(() => {
     write_file("a.job", three_screen_job("ink red cool 0\nink blue wet\nsize M 1"))

@@ -14,7 +14,7 @@ pub data Shirt {
   number: Int,
   line: Size,
   received: List<Step> = [],  // without any cooling that it has lost
-  wet_seconds: Int = 0,       // how long it has stood still with its latest layer wet
+  wet_seconds: Int = 0,       // how long it has stood still since its oldest wet layer was printed
 
   // For the proofs: the lap that it's on, and where it last lost its cooling, if it ever has.
   lap: ProofOnly<Int> = proof_only(1),
@@ -312,9 +312,16 @@ pub fn Wheel.record(edit self, station: Size, action: Action, fault: Cause?) {
   // A shirt that's involved in a fault is never sound afterward.
   claim if fault is not none { @pallets[station] is not :sound(_) }
 
-  // Without a fault, nothing is spoiled. Work restarts its shirt's wet time, and no other clock.
+  // Without a fault, nothing is spoiled. A print leaves its shirt's wet time running, and any other
+  // work leaves it none. No other clock changes.
   claim if fault is none and action is not :unload {
-    @pallets[station] is :sound(shirt) and shirt.wet_seconds == 0
+    @pallets[station] is :sound(shirt)
+      and shirt.wet_seconds
+        == if action is :work(:print(_)) and (old @pallets)[station] is :sound(earlier) {
+          earlier.wet_seconds
+        } else {
+          0
+        }
   }
 
   claim @cycle == old @cycle and @seconds_stood == old @seconds_stood
@@ -343,7 +350,7 @@ pub fn Wheel.record(edit self, station: Size, action: Action, fault: Cause?) {
     }
     :work(step) => if edit @pallets[station] is :sound(shirt) {
       shirt.received.push(step)
-      shirt.wet_seconds = 0
+      if step is :dry { shirt.wet_seconds = 0 }
     }
     :unload => {}
   }
