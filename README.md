@@ -34,11 +34,13 @@ jobs/team-shirts.job is a sample. Names are single words, and `#` starts a comme
 | `ink COLOR wet` | A layer with no drying or cooling of its own. The next ink is printed on it wet, and the next drying dries them all. The last ink can't be wet. |
 | `size NAME COUNT` | Wants from 1 to a billion shirts of a size. |
 | `limit wet SECONDS` | How long in all the press may stand with a layer wet, before it skins over. Another print doesn't restart that time. 120 by default. |
-| `limit warm SECONDS` | How long it may stand in one cycle with a shirt under a heater, before that loses its cooling. 5 by default. |
+| `limit warm SECONDS` | How long it may stand in one cycle with a shirt under a heater, before that loses its cooling or its wet ink sets. 5 by default. |
 | `limit heat SECONDS` | How long it may stand with a shirt under a heater, before that scorches. 30 by default. |
 | `limit jam SECONDS` | How long to wait for the stations to clear, before the press halts. 300 by default. |
 
 A shirt that passes the warm limit loses all the cooling stops that its latest layer has had, and takes them again at the next coolers, before its next color or its unloading. It isn't a loss, and isn't printed or dried again, but it may ride more laps. `plan` and "Each shirt needs…" describe a shirt that's undisturbed.
+
+A wet shirt that needs another color before its drying rides past heaters and coolers, which don't fire. If it passes the warm limit under a heater, its ink sets and it's lost. One that waits only for its drying isn't.
 
 ## While it runs
 Type one of these, and Enter. A station that is at work always ends its stroke first.

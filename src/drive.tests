@@ -23,6 +23,7 @@ fn small_job(rest: Str) -> Job {
 fn run(job: Job, troubles: [((Int, Int), Trouble)] = []) -> Run {
   with Floor = Machine {
     stations: job.stations,
+    recipe: job.recipe,
     limits: job.limits,
     troubles: Map.of_pairs(troubles),
   } {

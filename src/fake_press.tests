@@ -40,6 +40,7 @@ pub type Trouble = fault | silence | jam(seconds: u8)
 
 pub data Machine {
   stations: List<Station>,
+  recipe: List<Step> = [],
   limits: Limits = Limits {},
   troubles: Map<(Int, Int), Trouble>,   // by cycle and station
   garments: Map<Int, Garment> = Map(),  // by pallet
@@ -132,6 +133,11 @@ fn Machine.tick(edit self) {
     if garment.heated_seconds > @limits.warm { garment.warm_up(at) }
     if garment.heated_seconds > @limits.heat { garment.suffer(@turns + 1, at, :scorched) }
     if is_skinned { garment.suffer(@turns + 1, at, :skinned_over) }
+
+    needs_color = @recipe.get(garment.marks.size) is some(:print(_))
+    if garment.heated_seconds > @limits.warm and garment.wet_layers.size > 0 and needs_color {
+      garment.suffer(@turns + 1, at, :ink_set)
+    }
   }
 }
 

@@ -20,7 +20,7 @@ pub type Seconds = Int where 0 <= it
 // How long the press may stand still.
 pub data Limits {
   wet: Seconds = 120,  // in all, between a print and its drying, before the ink skins over
-  warm: Seconds = 5,   // with a shirt under a heater, before it loses its cooling
+  warm: Seconds = 5,   // with a shirt under a heater, before it loses its cooling or its ink sets
   heat: Seconds = 30,  // with a shirt under a heater, before it scorches
   jam: Seconds = 300,  // waiting for a station to clear, before the press halts
 }

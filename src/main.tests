@@ -488,6 +488,48 @@ test "the wet limit goes by a shirt's oldest wet layer" with scenarios {
   })
 }
 
+// A shirt passes a heater in its third cycle, between its two colors, and is dried in its fifth.
+fn heater_between_job(rest: Str) -> Text {
+  "{station_lines("print red, dry, print blue, dry")}ink red wet\nink blue cool 0\n{rest}"
+}
+
+test "wet ink sets under a heater, if the shirt needs another color" with scenarios {
+  with_carousel(() => {
+    write_file("a.job", heater_between_job("size S 1\nsize M 2"))
+    expect run_command("run a.job --jam 7:1:2 --pause 3:5 --pause 5:6 --pause 7:4")
+      == CommandResult {
+        stdout: """
+          Each shirt needs 1 lap.
+          Order filled after 13 cycles.
+
+          size   wanted  good  lost  short
+          S           1     1     0      0
+          M           2     2     2      0
+          total       3     3     2      0
+
+          lost shirt  size  cycle  station  cause
+          #3          M         5  3 (dry)  wet ink set under the heater
+          #4          M         7  3 (dry)  wet ink set under the heater
+
+          """,
+      }
+  })
+}
+
+test "scorching or skinning over in the same second is the cause, and not setting" with scenarios {
+  with_carousel(() => {
+    (limits, cause) = each(
+      ("limit heat 6\nlimit wet 6", "wet ink set under the heater"),
+      ("limit heat 6\nlimit wet 5", "wet ink skinned over"),
+      ("limit heat 5\nlimit wet 6", "scorched under the heater"),
+      ("limit heat 5\nlimit wet 5", "scorched under the heater"),
+    )
+
+    write_file("a.job", heater_between_job("size M 1\n{limits}"))
+    expect run_command("run a.job --pause 3:60").stdout.ends_with("3  3 (dry)  {cause}\n")
+  })
+}
+
 test "a job whose last ink is wet is refused" with scenarios {
   with_carousel(() => {
     write_file("a.job", three_screen_job("ink red cool 0\nink blue wet\nsize M 1"))

@@ -73,6 +73,7 @@ table describe_cause(cause: Cause) -> Str {
   :no_answer    => "no answer from the station"
   :skinned_over => "wet ink skinned over"
   :scorched     => "scorched under the heater"
+  :ink_set      => "wet ink set under the heater"
   :abandoned    => "left on the wheel"
 }
 

@@ -5,7 +5,7 @@ import ./route { Setback, Visit, is_before }
 // What a station is told to do. A line is a position in the job's order, and so stands for a size.
 pub type Action = load(line: Size) | work(Step) | unload
 
-pub type Cause = fault | no_answer | skinned_over | scorched | abandoned
+pub type Cause = fault | no_answer | skinned_over | scorched | ink_set | abandoned
 
 pub data Loss { shirt: Int, line: Size, cycle: Int, station: Size, cause: Cause }
 
@@ -384,6 +384,22 @@ spec fn Wheel.would_skin_over(self, shirt: Shirt) -> Bool {
   shirt.is_wet() and shirt.wet_seconds >= @job.limits.wet
 }
 
+// Whether one more second sets wet ink that another color has yet to be printed on.
+spec fn Wheel.would_set(self, station: Int, shirt: Shirt) -> Bool {
+  @job.stations.get(station) is some(:work(:dry))
+    and @seconds_stood >= @job.limits.warm
+    and shirt.is_wet()
+    and @job.recipe.get(shirt.received.size) is some(:print(_))
+}
+
+// What one more second would do to the shirt at the station, if it would spoil it.
+spec fn Wheel.would_suffer(self, station: Int) -> Cause? {
+  some(:sound(shirt)) = @pallets.get(station) else return none
+  if @would_scorch(station) { return :scorched }
+  if @would_skin_over(shirt) { return :skinned_over }
+  if @would_set(station, shirt) { :ink_set } else { none }
+}
+
 spec fn Wheel.would_reheat(self, station: Int, shirt: Shirt) -> Bool {
   @job.stations.get(station) is some(:work(:dry))
     and @seconds_stood >= @job.limits.warm
@@ -402,11 +418,11 @@ spec fn is_uncooled(shirt: Shirt, station: Int, later: Shirt) -> Bool {
 }
 
 // Whether `now` is what a second of standing makes of the pallet at the station. A shirt is spoiled
-// if it passes the wet or the heat limit, and loses its cooling if it passes the warm limit.
-// Otherwise nothing about it changes but its wet time.
+// if it passes the wet or the heat limit. Past the warm limit it's spoiled if its ink sets, or else
+// loses any cooling. Otherwise nothing about it changes but its wet time.
 spec fn Wheel.stands_as(self, station: Int, now: Pallet) -> Bool {
   some(:sound(shirt)) = @pallets.get(station) else return @pallets.get(station) == now
-  if @would_scorch(station) or @would_skin_over(shirt) { return now is :spoiled }
+  if @would_suffer(station) is not none { return now is :spoiled }
   if @would_reheat(station, shirt) {
     return now is :sound(later) and is_uncooled(shirt, station, later)
   }
@@ -434,9 +450,7 @@ pub fn Wheel.stand(edit self) {
   // Each new loss says where its shirt stood, and which limit it passed.
   claim every at in old @losses.size..@losses.size {
     loss = @losses[at]
-    (old self).holds_lost(loss)
-      and loss.cause
-        == if (old self).would_scorch(loss.station) { :scorched } else { :skinned_over }
+    (old self).holds_lost(loss) and (old self).would_suffer(loss.station) == loss.cause
   }
 
   // However it got there, no shirt that's past a limit is left sound.
@@ -509,11 +523,19 @@ fn Wheel.damage_at(self, station: Size) -> Cause? {
   require station < @pallets.size
 
   :sound(shirt) = @pallets[station] else return none
-  if @job.stations[station] is :work(:dry) and @seconds_stood > @job.limits.heat {
-    return :scorched
+  is_heated = @job.stations[station] is :work(:dry)
+  if is_heated and @seconds_stood > @job.limits.heat { return :scorched }
+  if shirt.wet_seconds > @job.limits.wet { return :skinned_over }
+  if is_heated and @seconds_stood > @job.limits.warm and shirt.needs_wet_print(@job) {
+    return :ink_set
   }
 
-  if shirt.wet_seconds > @job.limits.wet { :skinned_over } else { none }
+  none
+}
+
+// Whether the shirt's next step is a color that goes on its wet ink.
+fn Shirt.needs_wet_print(self, job: Job) -> Bool {
+  @received.last() is some(:print(_)) and job.recipe.get(@received.size) is some(:print(_))
 }
 
 // Begins a normal stop, which can't be called off.
