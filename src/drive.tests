@@ -205,6 +205,7 @@ fn Story.job(self) -> Job {
       OrderLine { size_name: "L", wanted: 1 + 3 * @sizes.1 },
     ],
     Limits { wet: @limits.0, heat: @limits.1, warm: @limits.2, jam: 10 },
+    none,
   ) catch e {
     panic("the layout has every station: {e}")
   }

@@ -25,12 +25,16 @@ pub data Limits {
   jam: Seconds = 300,  // waiting for a station to clear, before the press halts
 }
 
+// The screens are wiped after each batch of shirts that are printed on wet ink.
+pub data Wiping { shirts: Quantity, seconds: Seconds }
+
 // A job that its press can do.
 pub type Job {
   pub readonly stations: List<Station>,
   pub readonly recipe: List<Step>,  // what each shirt needs, in order
   pub readonly order: List<OrderLine>,
   pub readonly limits: Limits,
+  pub readonly wiping: Wiping?,
 }
   claim is_loop(@stations)
   claim every step in @recipe { @stations.has(:work(step)) }
@@ -49,10 +53,16 @@ pub fn Job.new(
   inks: [Ink],
   take order: List<OrderLine>,
   limits: Limits,
+  wiping: Wiping?,
 ) -> Job {
   claim if succeeds { result.recipe == layers(inks) }
   claim if succeeds {
     result.stations == old stations and result.order == old order and result.limits == limits
+  }
+
+  // Screens only pick up wet ink.
+  claim if succeeds {
+    result.wiping == if inks.all(ink => ink.finish is :dried(_)) { none } else { wiping }
   }
 
   // Only a job that the press can't do is refused.
@@ -72,7 +82,8 @@ pub fn Job.new(
     if not stations.has(:work(step)) { fail Unworkable.no_station(step) }
   }
 
-  Job { stations, recipe, order, limits }
+  has_wet_ink = inks.any(ink => ink.finish is :wet)
+  Job { stations, recipe, order, limits, wiping: if has_wet_ink { wiping } else { none } }
 }
 
 // Whether shirts go on at the first station, come off at the last, and do neither anywhere else.

@@ -1,14 +1,15 @@
 // Reads a job from the text of a job file. README.md describes the format.
-import ./job { CoolingStops, Ink, Job, Limits, OrderLine, Quantity, Seconds, Station }
+import ./job { CoolingStops, Ink, Job, Limits, OrderLine, Quantity, Seconds, Station, Wiping }
 
 pub data BadLine { number: Int, mistake: Mistake }
 
 pub table Mistake   | message: Str {
-  unknown_line      | "expected a line that starts with station, ink, size or limit"
+  unknown_line      | "expected a line that starts with station, ink, size, limit or wipe"
   bad_station       | "a station is one of load, print COLOR, dry, cool, empty and unload"
   bad_ink           | "expected `ink COLOR cool STOPS`, with 0 to 100 stops, or `ink COLOR wet`"
   bad_size          | "expected `size NAME COUNT`, with a count from 1 to 1,000,000,000"
   bad_limit         | "expected `limit KIND SECONDS`, where the kind is wet, warm, heat or jam"
+  bad_wipe          | "expected `wipe every SHIRTS for SECONDS`, with 1 to 1,000,000,000 shirts"
   repeated_size     | "this size is already in the order"
   control_character | "the line has a control character in it"
 }
@@ -23,6 +24,7 @@ type Draft {
   inks: List<Ink> = [],
   order: List<OrderLine> = [],
   limits: Limits = Limits {},
+  wiping: Wiping? = none,
 }
 
 pub fn parse(text: Str) -> Job {
@@ -32,7 +34,7 @@ pub fn parse(text: Str) -> Job {
     draft.add(content.words().list()) catch mistake { fail BadLine { number: index + 1, mistake } }
   }
 
-  Job.new(draft.stations, draft.inks, draft.order, draft.limits)
+  Job.new(draft.stations, draft.inks, draft.order, draft.limits, draft.wiping)
 }
 
 fn Draft.add(edit self, words: [Str]) {
@@ -55,6 +57,7 @@ fn Draft.add(edit self, words: [Str]) {
     ["limit", "heat", seconds] => @limits.heat = parse_limit(seconds)
     ["limit", "jam", seconds] => @limits.jam = parse_limit(seconds)
     ["limit", ..] => fail Mistake.bad_limit
+    ["wipe", ..] => @wiping = parse_wiping(words[1..]) else fail Mistake.bad_wipe
     else => fail Mistake.unknown_line
   }
 }
@@ -86,4 +89,12 @@ fn parse_limit(word: Str) -> Seconds {
 fn parse_size(words: [Str]) -> OrderLine? {
   [size_name, count] = words else return none
   OrderLine { size_name, wanted: try Quantity.of(try count.to_int()) }
+}
+
+fn parse_wiping(words: [Str]) -> Wiping? {
+  ["every", shirts, "for", seconds] = words else return none
+  Wiping {
+    shirts: try Quantity.of(try shirts.to_int()),
+    seconds: try Seconds.of(try seconds.to_int()),
+  }
 }

@@ -25,27 +25,37 @@ fn mistake_in(line: Str) -> Mistake? {
 }
 
 test mistake_in {
-  "size L 1000000000" => none
-  "ink red cool 100"  => none
-  "color red"         => :unknown_line
-  "station print"     => :bad_station
-  "station dry twice" => :bad_station
-  "ink red"           => :bad_ink
-  "ink wet"           => :bad_ink
-  "ink red wet 1"     => :bad_ink
-  "ink red cool -1"   => :bad_ink
-  "ink red cool 101"  => :bad_ink
-  "size L 0"          => :bad_size
-  "size L 1000000001" => :bad_size
-  "size L many"       => :bad_size
-  "limit jam 0"       => none
-  "limit jam -1"      => :bad_limit
-  "limit wet soon"    => :bad_limit
-  "limit warm 0"      => none
-  "limit warm -1"     => :bad_limit
-  "limit fun 5"       => :bad_limit
-  "size M 2"          => :repeated_size
-  "size \u{1b}[2J 1"  => :control_character
+  "size L 1000000000"           => none
+  "ink red cool 100"            => none
+  "color red"                   => :unknown_line
+  "station print"               => :bad_station
+  "station dry twice"           => :bad_station
+  "ink red"                     => :bad_ink
+  "ink wet"                     => :bad_ink
+  "ink red wet 1"               => :bad_ink
+  "ink red cool -1"             => :bad_ink
+  "ink red cool 101"            => :bad_ink
+  "size L 0"                    => :bad_size
+  "size L 1000000001"           => :bad_size
+  "size L many"                 => :bad_size
+  "limit jam 0"                 => none
+  "limit jam -1"                => :bad_limit
+  "limit wet soon"              => :bad_limit
+  "limit warm 0"                => none
+  "limit warm -1"               => :bad_limit
+  "limit fun 5"                 => :bad_limit
+  "wipe every 1 for 0"          => none
+  "wipe every 1000000000 for 9" => none
+  "wipe every 1000000001 for 9" => :bad_wipe
+  "wipe every 0 for 9"          => :bad_wipe
+  "wipe every 1 for -1"         => :bad_wipe
+  "wipe every 1 for 9s"         => :bad_wipe
+  "wipe every 1 for 9 seconds"  => :bad_wipe
+  "wipe each 1 for 9"           => :bad_wipe
+  "wipe every 1"                => :bad_wipe
+  "wipe"                        => :bad_wipe
+  "size M 2"                    => :repeated_size
+  "size \u{1b}[2J 1"            => :control_character
 }
 
 test "a job that the press can't do is refused" {
@@ -73,4 +83,12 @@ test "limits have defaults, and the last line for each one counts" {
   expect parse("{job}limit wet 9\nlimit wet 1\nlimit heat 2\nlimit jam 3").limits
     == Limits { wet: 1, heat: 2, jam: 3 }
   expect parse("{job}limit warm 9\nlimit warm 4").limits == Limits { warm: 4 }
+}
+
+test "the last wipe line counts, and only in a job with wet ink" {
+  job = "ink red cool 1\nsize M 1\n"
+  wipes = "wipe every 9 for 8\nwipe every 2 for 30\n"
+  expect parse("{press}{wipes}ink red wet\n{job}").wiping == Wiping { shirts: 2, seconds: 30 }
+  expect parse("{press}ink red wet\n{job}").wiping is none
+  expect parse("{press}{wipes}{job}").wiping is none
 }
