@@ -37,10 +37,13 @@ jobs/team-shirts.job is a sample. Names are single words, and `#` starts a comme
 | `limit warm SECONDS` | How long it may stand in one cycle with a shirt under a heater, before that loses its cooling or its wet ink sets. 5 by default. |
 | `limit heat SECONDS` | How long it may stand with a shirt under a heater, before that scorches. 30 by default. |
 | `limit jam SECONDS` | How long to wait for the stations to clear, before the press halts. 300 by default. |
+| `wipe every SHIRTS for SECONDS` | Wipes the screens for that long, once 1 to a billion shirts have been printed on wet ink. Without it, or with no wet ink, nothing is wiped. |
 
 A shirt that passes the warm limit loses all the cooling stops that its latest layer has had, and takes them again at the next coolers, before its next color or its unloading. It isn't a loss, and isn't printed or dried again, but it may ride more laps. `plan` and "Each shirt needs…" describe a shirt that's undisturbed.
 
 A wet shirt that needs another color before its drying rides past heaters and coolers, which don't fire. If it passes the warm limit under a heater, its ink sets and it's lost. One that waits only for its drying isn't.
+
+A wipe would ruin shirts that were left standing, so the loader stops at a full batch, and the wheel is emptied first. A shirt that's spoiled before it's printed on wet ink gives up its place in the batch. No wipe begins after the last shirt or after a stop, and the report says how many there were.
 
 ## While it runs
 Type one of these, and Enter. A station that is at work always ends its stroke first.

@@ -1,5 +1,6 @@
 // The controller, which fires the stations together and turns the wheel when all are clear.
 import tasks
+import ./job { Seconds }
 import ./operator
 import ./panel { Panel }
 import ./press { Press }
@@ -150,6 +151,7 @@ fn run_cycles(edit wheel: Wheel) {
     invariant wheel.is_stopping or not was_stop_ordered()
 
     obey_panel(edit wheel)
+    if wheel.wipe_due() is some(seconds) { wipe_screens(edit wheel, seconds) }
     prove is_panel_fresh()  // Without this, the proof needs a long search.
     fire_stations(edit wheel)
     if wheel.is_finished() { return }
@@ -187,6 +189,16 @@ fn obey_panel(edit wheel: Wheel) {
     operator.confirm_pause()
     stand(edit wheel)
   }
+}
+
+// Stands for that long, apart from any pauses, and returns once the operator lets the press move.
+fn wipe_screens(edit wheel: Wheel, seconds: Seconds) {
+  for _ in 0..seconds {
+    stand(edit wheel)
+    obey_panel(edit wheel)
+  }
+
+  wheel.wipe()
 }
 
 // Whether the station was told to do the action, and this fault, or none, is what came of it.

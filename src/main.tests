@@ -537,6 +537,81 @@ test "a job whose last ink is wet is refused" with scenarios {
   })
 }
 
+test "a shirt counts toward a wipe even with a fault, unless it was spoiled before" with scenarios {
+  with_carousel(() => {
+    press = station_lines("print red, print blue, dry")
+    write_file(
+      "a.job",
+      "{press}ink red wet\nink blue cool 0\nsize S 2\nsize M 2\nwipe every 2 for 30",
+    )
+    expect run_command("run a.job --fault 2:2 --fault 4:3 --watch") == CommandResult {
+      stdout: """
+        Each shirt needs 1 lap.
+        cycle  load    print red  print blue  dry     unload
+            1  #1*     .          .           .       .
+            2  #2*     x          .           .       .
+            3  #3*     #2*        x           .       .
+            4  .       #3*        x           x       .
+            5  .       .          #3*         x       off
+            6  .       .          .           #3*     off
+            7  .       .          .           .       off
+            8  #4*     .          .           .       .
+            9  #5*     #4*        .           .       .
+           10  .       #5*        #4*         .       .
+           11  .       .          #5*         #4*     .
+           12  .       .          .           #5*     off
+           13  .       .          .           .       off
+           14  #6*     .          .           .       .
+           15  .       #6*        .           .       .
+           16  .       .          #6*         .       .
+           17  .       .          .           #6*     .
+           18  .       .          .           .       off
+        Order filled after 18 cycles and 2 wipes.
+
+        size   wanted  good  lost  short
+        S           2     2     2      0
+        M           2     2     0      0
+        total       4     4     2      0
+
+        lost shirt  size  cycle  station         cause
+        #1          S         2  2 (print red)   station fault
+        #2          S         4  3 (print blue)  station fault
+
+        """,
+    }
+  })
+}
+
+fn three_batch_job() -> Text {
+  three_screen_job("{three_inks}size M 6\nwipe every 2 for 30")
+}
+
+test "no wipe begins after the last shirt or a stop, and any ending reports the wipes"
+    with scenarios {
+  with_carousel(() => {
+    (options, expected) = each(
+      ("", "Order filled after 21 cycles and 2 wipes. total 6 6 0 0"),
+      ("--stop 8", "Stopped after 8 cycles. total 6 2 0 4"),
+      ("--stop 15", "Stopped after 15 cycles and 1 wipe. total 6 4 0 2"),
+      (
+        "--jam 8:1:301",
+        "Halted by a jam at station 1 (load) after 8 cycles and 1 wipe. total 6 2 1 4",
+      ),
+    )
+
+    expect outcome(three_batch_job(), options) == expected
+  })
+}
+
+test "a job with no wet ink, or no wipe line, is loaded without a break" with scenarios {
+  with_carousel(() => {
+    dry_job = "{station_lines("print red, dry")}ink red cool 0\nsize M 5\nwipe every 2 for 30"
+    expect outcome(dry_job, "") == "Order filled after 8 cycles. total 5 5 0 0"
+    expect outcome(three_screen_job("{three_inks}size M 6"), "")
+      == "Order filled after 11 cycles. total 6 6 0 0"
+  })
+}
+
 test "a typed pause holds the press, even through a stop, until it's resumed" with scenarios {
   with_carousel(() => {
     process = start_long_order()

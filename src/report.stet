@@ -20,7 +20,8 @@ pub fn laps_line(job: Job) -> Text { "Each shirt needs {route.laps(job).with_nou
 
 // How the run ended, the shirts by size, and every loss.
 pub fn summary(wheel: Wheel, ending: Ending) -> Text {
-  headline = "{describe_ending(wheel.job, ending)} after {wheel.cycle.with_noun("cycle")}."
+  wipes = if wheel.wipes == 0 { "" } else { " and {wheel.wipes.with_noun("wipe")}" }
+  headline = "{describe_ending(wheel.job, ending)} after {wheel.cycle.with_noun("cycle")}{wipes}."
   losses = if wheel.losses.is_empty() { "No shirts were lost.\n" } else { loss_table(wheel) }
   "{headline}\n\n{size_table(wheel)}\n{losses}".trim_end()
 }

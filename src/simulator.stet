@@ -7,7 +7,7 @@ import ./wheel { Action }
 pub type Speed = Int where 1 <= it <= 1_000_000
 
 const turn_time = 1s
-const shortest_stand = 1ms  // so that a pause doesn't keep the processor busy at a high speed
+const shortest_stand = 1ms  // so that standing doesn't keep the processor busy at a high speed
 
 table work_time(action: Action) -> Duration {
   :load(_)         => 4s

@@ -1,5 +1,5 @@
 // Keeps track of the shirts on the wheel, and decides what each station does to them.
-import ./job { Job, Step }
+import ./job { Job, Seconds, Step }
 import ./route { Setback, Visit, is_before }
 
 // What a station is told to do. A line is a position in the job's order, and so stands for a size.
@@ -15,6 +15,7 @@ pub data Shirt {
   line: Size,
   received: List<Step> = [],  // without any cooling that it has lost
   wet_seconds: Int = 0,       // how long it has stood still since its oldest wet layer was printed
+  has_counted: Bool = false,  // toward a wipe, by being printed on its wet ink
 
   // For the proofs: the lap that it's on, and where it last lost its cooling, if it ever has.
   lap: ProofOnly<Int> = proof_only(1),
@@ -33,6 +34,8 @@ pub type Wheel {
   pub readonly good: List<Int>,  // by line
   pub readonly losses: List<Loss> = [],
   pub readonly is_stopping: Bool = false,
+  pub readonly wipes: Int = 0,
+  pub readonly counted: Int = 0,  // the shirts that were printed on wet ink since the last wipe
 
   // For the proofs: the line that each shirt was loaded for, and the shirts that came off good.
   pub readonly loaded_lines: ProofOnly<List<Size>> = proof_only([]),
@@ -199,6 +202,10 @@ fn in_progress(pallets: [Pallet], line: Int) -> Int {
   pallets.count(pallet => pallet is :sound(shirt) and shirt.line == line)
 }
 
+fn yet_to_count(pallets: [Pallet]) -> Int {
+  pallets.count(pallet => pallet is :sound(shirt) and not shirt.has_counted)
+}
+
 pub fn Wheel.new(take job: Job) -> Wheel {
   claim result.job == old job
     and result.loaded == 0
@@ -227,6 +234,12 @@ fn Wheel.line_to_load(self) -> Size? {
   none
 }
 
+// Whether another shirt has to wait for a wipe. One that's spoiled before it counts gives up its
+// place in the batch.
+fn Wheel.is_batch_full(self) -> Bool {
+  @job.wiping is some(wiping) and @counted + yet_to_count(@pallets) >= wiping.shirts
+}
+
 // Returns what the station should do to the pallet that's in front of it, if anything.
 pub fn Wheel.action_at(self, station: Size) -> Action? {
   require station < @pallets.size
@@ -246,15 +259,16 @@ pub fn Wheel.action_at(self, station: Size) -> Action? {
     :bare => result is none or (station == 0 and result is some(:load(_)))
   }
 
-  // Unless the press is stopping, a bare pallet at the loader gets a shirt while any size is short.
-  claim if station == 0 and @pallets[0] is :bare and not @is_stopping {
+  // Unless the press is stopping or the batch is full, a bare pallet at the loader gets a shirt
+  // while any size is short.
+  claim if station == 0 and @pallets[0] is :bare and not @is_stopping and not @is_batch_full() {
     result is some(:load(_)) or every line in 0..@good.size {
       @good[line] + in_progress(@pallets, line) == @job.order[line].wanted
     }
   }
 
   match (@job.stations[station], @pallets[station]) {
-    (:load, :bare) if not @is_stopping => :load(try @line_to_load())
+    (:load, :bare) if not @is_stopping and not @is_batch_full() => :load(try @line_to_load())
     (:work(step), :sound(shirt)) if @job.recipe.get(shirt.received.size) == step => :work(step)
     (:unload, :sound(shirt)) if shirt.received.size == @job.recipe.size => :unload
     (:unload, :spoiled) => :unload
@@ -349,6 +363,11 @@ pub fn Wheel.record(edit self, station: Size, action: Action, fault: Cause?) {
       @pallets[station] = :sound(Shirt { number: @loaded, line })
     }
     :work(step) => if edit @pallets[station] is :sound(shirt) {
+      if shirt.needs_wet_print(@job) and not shirt.has_counted {
+        shirt.has_counted = true
+        @counted += 1
+      }
+
       shirt.received.push(step)
       if step is :dry { shirt.wet_seconds = 0 }
     }
@@ -439,7 +458,7 @@ spec fn Wheel.holds_lost(self, loss: Loss) -> Bool {
     and (loss.shirt, loss.line) == (shirt.number, shirt.line)
 }
 
-// Records that the press has stood still for another second, for a pause or a jam.
+// Records that the press has stood still for another second, for a pause, a jam or a wipe.
 pub fn Wheel.stand(edit self) {
   claim every station in 0..@pallets.size { (old self).stands_as(station, @pallets[station]) }
   claim @seconds_stood == old @seconds_stood + 1 and @cycle == old @cycle
@@ -536,6 +555,20 @@ fn Wheel.damage_at(self, station: Size) -> Cause? {
 // Whether the shirt's next step is a color that goes on its wet ink.
 fn Shirt.needs_wet_print(self, job: Job) -> Bool {
   @received.last() is some(:print(_)) and job.recipe.get(@received.size) is some(:print(_))
+}
+
+// Returns how many seconds to wipe the screens for, if that's due before the stations fire.
+pub fn Wheel.wipe_due(self) -> Seconds? {
+  wiping = try @job.wiping
+  is_due =
+    @counted == wiping.shirts and @pallets.all(pallet => pallet is :bare) and not @is_finished()
+  if is_due { wiping.seconds } else { none }
+}
+
+// Records that a wipe has ended.
+pub fn Wheel.wipe(edit self) {
+  @wipes += 1
+  @counted = 0
 }
 
 // Begins a normal stop, which can't be called off.
