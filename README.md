@@ -25,7 +25,7 @@ Build it with `stet build`, which writes tmp/main.
     #5          M         7  3 (dry)          scorched under the heater
 
 ## A job file
-jobs/team-shirts.job is a sample. Names are single words, and `#` starts a comment.
+jobs/team-shirts.job is a sample, and jobs/wet-on-wet.job is one with wet inks and wipes. Names are single words, and `#` starts a comment.
 
 | Line | Meaning |
 |-|-|

@@ -4,6 +4,7 @@ import unix
 import server/scenarios { CommandResult, HostProcess, run_command, start_command, wait, write_file }
 
 const team_shirts: [u8] = embed "../jobs/team-shirts.job"
+const wet_on_wet: [u8] = embed "../jobs/wet-on-wet.job"
 
 fn with_carousel(scene: fn()) {
   scenarios.run(main, autostart: false, () => {
@@ -576,6 +577,28 @@ test "a shirt counts toward a wipe even with a fault, unless it was spoiled befo
         lost shirt  size  cycle  station         cause
         #1          S         2  2 (print red)   station fault
         #2          S         4  3 (print blue)  station fault
+
+        """,
+    }
+  })
+}
+
+test "the wet-on-wet sample takes one lap, in three batches" with scenarios {
+  with_carousel(() => {
+    write_file("wet.job", wet_on_wet)
+    expect run_command("run wet.job") == CommandResult {
+      stdout: """
+        Each shirt needs 1 lap.
+        Order filled after 177 cycles and 2 wipes.
+
+        size   wanted  good  lost  short
+        S          24    24     0      0
+        M          48    48     0      0
+        L          48    48     0      0
+        XL         24    24     0      0
+        total     144   144     0      0
+
+        No shirts were lost.
 
         """,
     }

@@ -8,3 +8,13 @@ sed 's/size M 5/size M 19993/' "$(dirname "$0")/../jobs/team-shirts.job" > large
 # The order is filled exactly, and each loss in the total has a line of its own.
 listed=$(grep -c '^#' out)
 grep -Eq "^total +20000 +20000 +$listed +0$" out || { head -n 12 out; exit 1; }
+
+# So is one with wet inks, which needs a wipe for each 48 shirts that were printed on wet ink.
+sed 's/size M 48/size M 19904/; s/for 60/for 2/' "$(dirname "$0")/../jobs/wet-on-wet.job" > wet.job
+"$PROGRAM" run wet.job --speed 1000000 --fault-percent 2 < /dev/null > out
+
+listed=$(grep -c '^#' out)
+grep -Eq "^total +20000 +20000 +$listed +0$" out || { head -n 12 out; exit 1; }
+lost_uncounted=$(grep -Ec '^#.* [1-5] \(' out)
+wipes=$(((20000 + listed - lost_uncounted - 1) / 48))
+grep -q "cycles and $wipes wipes" out || { echo "expected $wipes wipes"; head -n 2 out; exit 1; }
