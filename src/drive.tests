@@ -2,7 +2,7 @@ import random
 import sim
 import tasks
 import ./fake_press { Damage, FakePress, Floor, Garment, Machine, Trouble }
-import ./job { Ink, Job, Limits, OrderLine, Station, Step }
+import ./job { Ink, Job, Limits, OrderLine, Station, Step, Wiping }
 import ./job_file
 import ./mishaps { Pause }
 import ./panel { Controls }
@@ -163,6 +163,7 @@ data Story {
   wet_inks: AFew<(Color, Few)>,  // each with the place where it goes in among the others
   sizes: (Few, Few),
   limits: (Brief, Brief, Brief),
+  wiping: (Few, Few)?,
   faults: List<(Early, Early)>,
   jams: AFew<(Early, Early, Brief)>,
   pauses: AFew<(Early, Brief)>,
@@ -205,7 +206,7 @@ fn Story.job(self) -> Job {
       OrderLine { size_name: "L", wanted: 1 + 3 * @sizes.1 },
     ],
     Limits { wet: @limits.0, heat: @limits.1, warm: @limits.2, jam: 10 },
-    none,
+    @wiping.map(((more, seconds)) => Wiping { shirts: 1 + more, seconds }),
   ) catch e {
     panic("the layout has every station: {e}")
   }
@@ -252,6 +253,52 @@ test "however the shirts are reheated, each is cooled again in the fewest laps" 
   expect_true_report(Story { ..story, limits: (12, 12, story.limits.2 / 3) }, holds)
 }
 
+// Nor do many have both a wet ink and wipes, and run for long enough to fill several batches.
+test "whatever is spoiled, the screens are wiped after each full batch and no sooner" (
+  story: Story,
+  wet_ink: (Color, Few),
+  wiping: (Few, Few),
+) {
+  wet_inks = [wet_ink] + story.wet_inks.first_items(2)
+  expect_true_report(Story { ..story, inks: (story.inks.0, []), wet_inks, wiping })
+}
+
+// Goes through the cycles by the rules in NOTES.md, and checks when the press stood and loaded.
+fn expect_batches(story: Story, pauses: [Pause], wheel: Wheel, machine: Machine) {
+  wanted = wheel.job.order.sum(line => Int(line.wanted))
+  everything = machine.unloaded + machine.garments.values()
+  wiping = if story.wet_inks.is_empty() { none } else { story.wiping }
+  var wipes = 0, wiped_away = 0
+  for at, opening in machine.openings {
+    cycle = at + 1
+    so_far = opening.unloaded + opening.on_wheel
+    var seconds =
+      pauses.filter(pause => pause.cycle == cycle).map(pause => Int(pause.seconds)).max() else 0
+    var loads = opening.is_loader_bare
+      and so_far.count(garment => not garment.is_damaged()) < wanted
+      and not (story.stop_cycle is some(stop) and stop <= cycle)
+
+    if wiping is some((more, wipe_seconds)) {
+      printed_wet = so_far.count(garment => garment.was_printed_wet)
+      expect printed_wet - wiped_away <= 1 + more
+      if loads and opening.on_wheel.is_empty() and printed_wet - wiped_away == 1 + more {
+        wipes += 1
+        wiped_away = printed_wet
+        seconds += wipe_seconds
+      }
+
+      to_come =
+        opening.on_wheel.count(garment => not garment.is_damaged() and not garment.was_printed_wet)
+      loads = loads and printed_wet - wiped_away + to_come < 1 + more
+    }
+
+    expect opening.seconds_stood == seconds
+    expect everything.any(garment => garment.loaded_in == cycle) == loads
+  }
+
+  expect wheel.wipes == wipes
+}
+
 fn expect_true_report(story: Story, more_pauses: [(Early, Brief)] = []) {
   job = story.job()
   pauses = (story.pauses + more_pauses).map(((cycle, seconds)) => Pause { cycle, seconds })
@@ -287,6 +334,7 @@ fn expect_true_report(story: Story, more_pauses: [(Early, Brief)] = []) {
       }
   }
 
+  expect_batches(story, pauses, wheel, machine)
   if story.stop_cycle is some(cycle) { expect everything.all(garment => garment.loaded_in < cycle) }
 
   is_filled = wheel.good == job.order.map(line => Int(line.wanted))

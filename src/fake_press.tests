@@ -18,6 +18,7 @@ pub data Garment {
   marks: List<Step> = [],  // without any cooling that a heater has undone
   setbacks: List<Setback> = [],
   wet_layers: List<Int> = [],  // how long each has stood
+  was_printed_wet: Bool = false,
   heated_seconds: Int = 0,
   damage: Damage? = none,  // the first that it suffered
 }
@@ -38,6 +39,14 @@ fn Garment.warm_up(edit self, station: Int) {
 // What goes wrong at a station in a cycle. A jam lasts for some seconds of standing.
 pub type Trouble = fault | silence | jam(seconds: u8)
 
+// How things stood in a cycle, as the stations were about to fire.
+pub data Opening {
+  seconds_stood: Int,
+  is_loader_bare: Bool,
+  on_wheel: List<Garment>,
+  unloaded: List<Garment>,
+}
+
 pub data Machine {
   stations: List<Station>,
   recipe: List<Step> = [],
@@ -45,6 +54,7 @@ pub data Machine {
   troubles: Map<(Int, Int), Trouble>,   // by cycle and station
   garments: Map<Int, Garment> = Map(),  // by pallet
   unloaded: List<Garment> = [],
+  openings: List<Opening> = [],
   turns: Int = 0,
   seconds_stood: Int = 0,  // since a station last fired or the wheel turned
   longest_stand: Int = 0,
@@ -58,9 +68,21 @@ pub shared port Floor = Machine { begin, end, sense, rotate, tick, snapshot }
 
 fn Machine.pallet_at(self, station: Int) -> Int { (station - @turns).floor_mod(@stations.size) }
 
+// A cycle opens with its first firing, or with the first check if no station has work.
+fn Machine.open_cycle(edit self) {
+  if @openings.size > @turns { return }
+  @openings.push(Opening {
+    seconds_stood: @seconds_stood,
+    is_loader_bare: not @garments.has(@pallet_at(0)),
+    on_wheel: @garments.values(),
+    unloaded: @unloaded,
+  })
+}
+
 // Returns how long the station will take. The times differ, so that they end in different orders.
 fn Machine.begin(edit self, cycle: Int, station: Int) -> Duration {
   expect cycle == @turns + 1 and not @fired.has(station)
+  @open_cycle()
   @fired.add(station)
   @working.add(station)
   @most_working = max(@most_working, @working.size)
@@ -91,7 +113,11 @@ fn Machine.end(edit self, station: Int, action: Action) -> Bool {
     :work(step) => {
       expect @stations[station] == :work(step)
       garment.marks.push(step)
-      if step is :print(_) { garment.wet_layers.push(0) }
+      if step is :print(_) {
+        if garment.wet_layers.size > 0 { garment.was_printed_wet = true }
+        garment.wet_layers.push(0)
+      }
+
       if step is :dry { garment.wet_layers = [] }
     }
     :unload => {
@@ -104,6 +130,7 @@ fn Machine.end(edit self, station: Int, action: Action) -> Bool {
 }
 
 fn Machine.sense(edit self, station: Int) -> Bool {
+  @open_cycle()
   trouble = @troubles.get((@turns + 1, station))
   if trouble is some(:jam(seconds)) and @seconds_stood < seconds { return false }
   if @working.has(station) { return false }
