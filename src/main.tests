@@ -852,16 +852,20 @@ test "whatever the operator does, the press obeys" (shift: Shift) with scenarios
   })
 }
 
-// One second of a run. The first of a stroke, a jam or a turn has to wait for a typed pause to end.
-// The rest go by anyway, and so do those of a --pause.
+// One second of a run. The first of a stroke, a jam or a turn has to wait for a typed pause to end,
+// and so does each of a wipe. The rest go by anyway, and so do those of a --pause.
 type Second = first | moving | jammed | scheduled
 
-// What a press that the operator leaves alone does with one shirt of one_lap_job.
-fn timeline(cycle_held: Int, pause: Int, jam: Int) -> List<Second> {
+// What a press that the operator leaves alone does with one shirt, whose strokes take so long.
+fn timeline(strokes: [Int], cycle_held: Int, pause: Int, jam: Int, wipe: Int = 0) -> List<Second> {
   var seconds = List<Second>()
-  for at, stroke in [4, 3, 6, 5, 2] {
+  for at, stroke in strokes {
     if at > 0 { seconds.push(:first) }  // a turn
-    if at + 1 == cycle_held { seconds.grow_by(pause, :scheduled) }
+    if at + 1 == cycle_held {
+      seconds.grow_by(pause, :scheduled)
+      seconds.grow_by(wipe, :first)
+    }
+
     seconds.push(:first)
     seconds.grow_by(stroke - 1, :moving)
     if at + 1 == cycle_held and jam > 0 {
@@ -876,10 +880,12 @@ fn timeline(cycle_held: Int, pause: Int, jam: Int) -> List<Second> {
 // What the operator should have been told so far.
 type Told {
   timeline: List<Second>,
-  at: Int = 0,           // the next second in the timeline
-  now: Second = :first,  // the one that's going by, or waiting to
+  stop_points: List<Int> = [],  // the seconds before which a stop finds the wheel empty
+  at: Int = 0,                  // the next second in the timeline
+  now: Second = :first,         // the one that's going by, or waiting to
   is_paused: Bool = false,
   is_waiting: Bool = false,  // to hear that the press is still
+  is_stopped: Bool = false,
   is_halted: Bool = false,
   is_over: Bool = false,
   text: Text = "",
@@ -887,7 +893,9 @@ type Told {
 
 fn Told.begin_second(edit self) {
   @now = @timeline.get(@at) else :first
-  @is_over = @at == @timeline.size or (@is_halted and @now is not :moving)
+  @is_over = @at == @timeline.size
+    or (@is_halted and @now is not :moving)
+    or (@is_stopped and not @is_paused and @stop_points.has(@at))
   if @is_over { return }
 
   if @is_waiting and @now is not :moving {
@@ -913,6 +921,7 @@ fn Told.hear(edit self, word: Word) {
       @is_waiting = false
     }
     :stop => {
+      @is_stopped = true
       @text.add(
         "carousel: stopping: nothing more is loaded, and the shirts on the wheel are finished\n"
       )
@@ -942,23 +951,65 @@ test "whenever the operator types, each notice is true and on time" (
     sim.set_max_delay(0ms)
     write_file("one.job", one_lap_job("size M 1\nlimit wet 9999\nlimit heat 9999"))
     process = start_command("run one.job --speed 1 --pause {cycle}:{pause} --jam {cycle}:1:{jam}")
-    var told = Told { timeline: timeline(cycle, pause, jam) }
-    told.begin_second()
-    wait(500ms)
+    var told = Told { timeline: timeline([4, 3, 6, 5, 2], cycle, pause, jam) }
+    type_words(process, edit told, words)
+  })
+}
 
-    // The last word lets the run end, which shows that the press moved just when it should have.
-    for (gap, word) in words + [(Gap(7), Word.resume)] {
-      pass_seconds(process, edit told, gap)
-      if told.is_over { break }
-      process.type_text("{word.name}\n")
-      told.hear(word)
-      wait(1ms)
-      expect process.stderr() == told.text
+// The first shirt comes off after 22 s, and the second is loaded in the sixth cycle, after a wipe.
+fn expect_wipe_on_time(words: [(Gap, Word)], pause: Gap, wipe: Gap, jam: Gap) {
+  with_carousel(() => {
+    sim.set_max_delay(0ms)
+    inks = "ink red wet\nink blue cool 0\nlimit wet 9999\nlimit heat 9999"
+    press = station_lines("print red, print blue, dry")
+    write_file("two.job", "{press}{inks}\nsize M 2\nwipe every 1 for {wipe}")
+    process = start_command("run two.job --speed 1 --pause 6:{pause} --jam 6:1:{jam}")
+    wait(22s)
+
+    wipe_start = 1 + Int(pause)
+    wipe_end = wipe_start + wipe
+    var told = Told {
+      timeline: [Second.first] + timeline([4, 3, 3, 6, 2], 1, pause, jam, wipe),
+      stop_points: [wipe_start, wipe_end],
     }
 
-    pass_seconds(process, edit told, told.timeline.size + 1)
-    expect told.is_over
+    type_words(process, edit told, words)
+    is_wiped = told.at > wipe_end or (told.at == wipe_end and wipe > 0 and not told.is_halted)
+    headline = process.stdout().lines()[1]
+    expect headline.ends_with(if is_wiped { " cycles and 1 wipe." } else { " cycles." })
   })
+}
+
+test "whenever the operator types, a wipe takes its full time or isn't counted" (
+  words: Words,
+  pause: Gap,
+  wipe: Gap,
+  jam: Gap,
+) with scenarios {
+  expect_wipe_on_time(words, pause, wipe, jam)
+}
+
+test "any two words are obeyed in any second of a wipe" with scenarios {
+  words = [(Gap(each(1..=4)), each(Word.all)), (Gap(each(0, 2)), each(Word.all))]
+  expect_wipe_on_time(words, pause: 1, wipe: 3, jam: 0)
+}
+
+fn type_words(process: HostProcess, edit told: Told, words: [(Gap, Word)]) {
+  told.begin_second()
+  wait(500ms)
+
+  // The last word lets the run end, which shows that the press moved just when it should have.
+  for (gap, word) in words + [(Gap(7), Word.resume)] {
+    pass_seconds(process, edit told, gap)
+    if told.is_over { break }
+    process.type_text("{word.name}\n")
+    told.hear(word)
+    wait(1ms)
+    expect process.stderr() == told.text
+  }
+
+  pass_seconds(process, edit told, told.timeline.size + 1)
+  expect told.is_over
 }
 
 fn pass_seconds(process: HostProcess, edit told: Told, seconds: Int) {
