@@ -20,6 +20,10 @@ pub data Shirt {
   // For the proofs: the lap that it's on, and where it last lost its cooling, if it ever has.
   lap: ProofOnly<Int> = proof_only(1),
   setback: ProofOnly<Setback?> = proof_only(none),
+
+  // For the proofs: how long each of its layers has stood wet, by a clock of its own.
+  wet_layers: ProofOnly<List<Int>> = proof_only([]),
+  dried_layers: ProofOnly<List<Int>> = proof_only([]),
 }
 
 // A spoiled shirt has been counted as a loss, and is only waiting to be unloaded.
@@ -151,6 +155,17 @@ pub type Wheel {
     if pallet is :sound(shirt) { shirt.is_wet() or shirt.wet_seconds == 0 }
   }
 
+  // No good shirt came off wet, or had any layer stand wet for longer than the limit.
+  claim every shirt in @good_shirts {
+    not shirt.is_wet()
+      and shirt.wet_layers.is_empty()
+      and every seconds in shirt.dried_layers { seconds <= @job.limits.wet }
+  }
+
+  claim every pallet in @pallets {
+    if pallet is :sound(shirt) { shirt.is_within_wet_limit(@job.limits.wet) }
+  }
+
 // Whether the shirt has had the steps that are planned up to this stop, and no others. One that has
 // had them all is still on the lap in which it got the last.
 spec fn is_on_plan(plan: [Visit], shirt: Shirt, station: Size, has_acted: Bool) -> Bool {
@@ -176,6 +191,26 @@ spec fn keeps_up_with(other: [Visit], shirt: Shirt, station: Size, has_acted: Bo
 }
 
 spec fn Shirt.is_wet(self) -> Bool { @received.last() is some(:print(_)) }
+
+// Whether the step starts a clock for a new layer, or stops those of the wet ones, and resets none.
+spec fn keeps_layer_clocks(shirt: Shirt, step: Step, later: Shirt) -> Bool {
+  match step {
+    :print(_) =>
+      later.wet_layers == shirt.wet_layers + [0] and later.dried_layers == shirt.dried_layers
+    :dry =>
+      later.wet_layers.is_empty() and later.dried_layers == shirt.dried_layers + shirt.wet_layers
+    :cool => later.wet_layers == shirt.wet_layers and later.dried_layers == shirt.dried_layers
+  }
+}
+
+// Whether no layer has stood wet for too long. The one clock that the code keeps is behind none of
+// the wet layers' own.
+spec fn Shirt.is_within_wet_limit(self, limit: Int) -> Bool {
+  0 <= @wet_seconds <= limit
+    and (@is_wet() or @wet_layers.is_empty())
+    and every seconds in @wet_layers { seconds <= @wet_seconds }
+    and every seconds in @dried_layers { seconds <= limit }
+}
 
 // However else the stations might have been used, no shirt would have needed fewer laps than it has
 // begun, given the cooling that it lost. That goes for the good shirts, and for those still on the
@@ -309,6 +344,7 @@ pub fn Wheel.record(edit self, station: Size, action: Action, fault: Cause?) {
         and shirt.line == earlier.line
         and shirt.setback == earlier.setback
         and shirt.received == earlier.received + [step]
+        and keeps_layer_clocks(earlier, step, shirt)
       :unload => false
     }
   }
@@ -368,8 +404,7 @@ pub fn Wheel.record(edit self, station: Size, action: Action, fault: Cause?) {
         @counted += 1
       }
 
-      shirt.received.push(step)
-      if step is :dry { shirt.wet_seconds = 0 }
+      shirt.receive(step)
     }
     :unload => {}
   }
@@ -382,6 +417,27 @@ pub fn Wheel.record(edit self, station: Size, action: Action, fault: Cause?) {
     }
 
     @pallets[station] = :bare
+  }
+}
+
+// Only drying ends the wet time, which so goes by the oldest wet layer.
+fn Shirt.receive(edit self, step: Step) {
+  claim @received == old @received + [step] and keeps_layer_clocks(old self, step, self)
+  claim every limit: Int {
+    if (old self).is_within_wet_limit(limit) and not (step is :cool and (old self).is_wet()) {
+      @is_within_wet_limit(limit)
+    }
+  }
+
+  @received.push(step)
+  match step {
+    :print(_) => @wet_layers = proof_only(@wet_layers + [0])
+    :dry => {
+      @wet_seconds = 0
+      @dried_layers = proof_only(@dried_layers + @wet_layers)
+      @wet_layers = proof_only([])
+    }
+    :cool => {}
   }
 }
 
@@ -447,7 +503,12 @@ spec fn Wheel.stands_as(self, station: Int, now: Pallet) -> Bool {
   }
 
   now is :sound(later)
-    and identical(later, Shirt { ..shirt, wet_seconds: later.wet_seconds })
+    and identical(later, Shirt {
+      ..shirt,
+      wet_seconds: later.wet_seconds,
+      wet_layers: later.wet_layers,
+    })
+    and later.wet_layers == shirt.wet_layers.map(seconds => seconds + 1)
     and later.wet_seconds == shirt.wet_seconds + if shirt.is_wet() { 1 } else { 0 }
 }
 
@@ -493,11 +554,12 @@ pub fn Wheel.stand(edit self) {
       @pallets[station] == (old @pallets)[station]
     }
 
+    if @damage_at(station) is some(cause) { @spoil(station, cause) }
     if edit @pallets[station] is :sound(shirt) and shirt.received.last() is some(:print(_)) {
       shirt.wet_seconds += 1
+      shirt.wet_layers = proof_only(shirt.wet_layers.map(seconds => seconds + 1))
     }
 
-    if @damage_at(station) is some(cause) { @spoil(station, cause) }
     prove (old self).stands_as(station, @pallets[station])
   }
 }
@@ -537,14 +599,18 @@ fn Shirt.lose_cooling(edit self, station: Size) {
   @setback = proof_only(Setback { visit: Visit { lap: @lap, station }, steps_kept: @received.size })
 }
 
-// A heater stays hot while the press stands, whether or not it was fired.
+// Returns what spoils the shirt in the second that has just gone by, which its wet time doesn't
+// have yet. A heater stays hot while the press stands, whether or not it was fired.
 fn Wheel.damage_at(self, station: Size) -> Cause? {
   require station < @pallets.size
 
   :sound(shirt) = @pallets[station] else return none
   is_heated = @job.stations[station] is :work(:dry)
   if is_heated and @seconds_stood > @job.limits.heat { return :scorched }
-  if shirt.wet_seconds > @job.limits.wet { return :skinned_over }
+  if shirt.received.last() is some(:print(_)) and shirt.wet_seconds >= @job.limits.wet {
+    return :skinned_over
+  }
+
   if is_heated and @seconds_stood > @job.limits.warm and shirt.needs_wet_print(@job) {
     return :ink_set
   }
