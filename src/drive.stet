@@ -121,11 +121,12 @@ pub fn drive(edit wheel: Wheel) -> Ending uses Press, Panel, Display, Stderr, ta
 
   claim if result is :halted(halt) { is_reason(halt) }
 
-  // A normal stop loads nothing new, and doesn't end while a shirt is on the wheel.
+  // A normal stop loads nothing new, begins no wipe, and doesn't end while a shirt is on the wheel.
   claim before Press.fire(_, _, action) {
     if action is :load(_) { not was_stop_ordered() }
   }
 
+  claim before wipe_screens(_, _) { not was_stop_ordered() }
   claim if result is not :halted(_) {
     wheel.pallets.all(pallet => pallet is :bare) and Wheel.abandon never called
   }
@@ -178,6 +179,8 @@ fn obey_panel(edit wheel: Wheel) {
   claim if fails halt { is_reason(halt) }
   claim wheel.cycle == (old wheel).cycle and wheel.acted == (old wheel).acted
   claim if (old wheel).is_work_done() { wheel.is_work_done() }
+  claim wheel.wipes == (old wheel).wipes and if (old wheel).is_empty() { wheel.is_empty() }
+  claim Press.stand.calls.size == operator.confirm_pause.calls.size
   claim if wheel.is_stopping { (old wheel).is_stopping or was_stop_ordered() }
   claim if succeeds and ((old wheel).is_stopping or was_stop_ordered()) { wheel.is_stopping }
 
@@ -193,7 +196,38 @@ fn obey_panel(edit wheel: Wheel) {
 
 // Stands for that long, apart from any pauses, and returns once the operator lets the press move.
 fn wipe_screens(edit wheel: Wheel, seconds: Seconds) {
-  for _ in 0..seconds {
+  proved require wheel.wipe_due() == seconds
+
+  // No shirt is on the wheel in any second of it.
+  claim before Wheel.stand(standing) { standing.pallets.all(pallet => pallet is :bare) }
+  claim never uses Press except [Press.stand]
+
+  // It's only counted once it has had its time. Each second of a pause, in which the controller
+  // offers to confirm it, is on top of that.
+  claim wheel.wipes == (old wheel).wipes + if succeeds { 1 } else { 0 }
+  claim if succeeds {
+    Press.stand.calls.size == seconds + operator.confirm_pause.calls.size
+  }
+
+  // The operator is obeyed throughout, as in any other wait.
+  claim before Panel.orders(cycle, _) { cycle == (old wheel).cycle }
+  claim before operator.confirm_pause() { is_press_answering() }
+  claim if succeeds {
+    (Panel.orders never called or may_move())
+      and is_press_answering()
+      and is_panel_read_since_confirmed()
+      and after Press.stand() returned _ { Panel.orders called }
+  }
+
+  claim if fails halt { is_reason(halt) }
+  claim wheel.cycle == (old wheel).cycle and wheel.acted == (old wheel).acted
+  claim if wheel.is_stopping { was_stop_ordered() }
+  claim if succeeds and was_stop_ordered() { wheel.is_stopping }
+
+  for wiped in 0..seconds {
+    invariant wheel.is_empty()
+    invariant Press.stand.calls.size == wiped + operator.confirm_pause.calls.size
+
     stand(edit wheel)
     obey_panel(edit wheel)
   }

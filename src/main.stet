@@ -56,6 +56,9 @@ claim never uses Wheel.turn except [drive.turn_when_clear]
 claim never uses Wheel.stand except [drive.stand]
 claim never uses Press.stand except [drive.stand]
 
+// A batch only starts afresh once the press has stood for a wipe.
+claim never uses Wheel.wipe except [drive.wipe_screens]
+
 // Only the operator pushes buttons: by typing, by a signal, or by ceasing to watch.
 claim never uses Panel.push except [operator.push]
 

@@ -45,6 +45,9 @@ pub type Wheel {
   pub readonly loaded_lines: ProofOnly<List<Size>> = proof_only([]),
   pub readonly good_shirts: ProofOnly<List<Shirt>> = proof_only([]),
 
+  // For the proofs: the numbers of the shirts that have counted.
+  pub readonly batch: ProofOnly<List<Int>> = proof_only([]),
+
   // For the proofs: the route that `plan` shows, and the stations that have acted in this cycle.
   pub readonly plan: ProofOnly<List<Visit>>,
   pub readonly acted: ProofOnly<List<Size>> = proof_only([]),
@@ -166,6 +169,18 @@ pub type Wheel {
     if pallet is :sound(shirt) { shirt.is_within_wet_limit(@job.limits.wet) }
   }
 
+  // No batch is too large, even if every shirt on the wheel goes on to count.
+  claim @batch.size == @counted
+  claim if @job.wiping is some(wiping) { @batch.size + yet_to_count(@pallets) <= wiping.shirts }
+  claim every pallet in @pallets {
+    if pallet is :sound(shirt) and shirt.has_counted { @batch.has(shirt.number) }
+  }
+
+  // Only a wipe takes a shirt out of the batch, and the wheel is empty for that.
+  claim every method {
+    (@wipes == old @wipes and (old @batch).is_prefix_of(@batch)) or (old self).is_empty()
+  }
+
 // Whether the shirt has had the steps that are planned up to this stop, and no others. One that has
 // had them all is still on the lap in which it got the last.
 spec fn is_on_plan(plan: [Visit], shirt: Shirt, station: Size, has_acted: Bool) -> Bool {
@@ -247,7 +262,7 @@ pub fn Wheel.new(take job: Job) -> Wheel {
     and result.cycle == 1
     and not result.is_stopping
   claim result.seconds_stood == 0 and result.pallets.all(pallet => pallet is :bare)
-  claim result.acted.is_empty()
+  claim result.acted.is_empty() and result.wipes == 0 and result.counted == 0
 
   pallets = List.filled(job.stations.size, Pallet.bare)
   good = List.filled(job.order.size, 0)
@@ -272,6 +287,9 @@ fn Wheel.line_to_load(self) -> Size? {
 // Whether another shirt has to wait for a wipe. One that's spoiled before it counts gives up its
 // place in the batch.
 fn Wheel.is_batch_full(self) -> Bool {
+  claim result
+    == (@job.wiping is some(wiping) and @batch.size + yet_to_count(@pallets) == wiping.shirts)
+
   @job.wiping is some(wiping) and @counted + yet_to_count(@pallets) >= wiping.shirts
 }
 
@@ -317,6 +335,10 @@ spec fn Wheel.holds_finished(self, station: Int, line: Int) -> Bool {
     and shirt.received == @job.recipe
 }
 
+spec fn is_wet_print(shirt: Shirt, action: Action) -> Bool {
+  shirt.is_wet() and action is :work(:print(_))
+}
+
 // Records that the station has carried out its action, with a fault if it has one.
 pub fn Wheel.record(edit self, station: Size, action: Action, fault: Cause?) {
   require station < @pallets.size
@@ -339,12 +361,14 @@ pub fn Wheel.record(edit self, station: Size, action: Action, fault: Cause?) {
         and shirt.line == line
         and shirt.received.is_empty()
         and shirt.setback is none
+        and not shirt.has_counted
       :work(step) => (old @pallets)[station] is :sound(earlier)
         and shirt.number == earlier.number
         and shirt.line == earlier.line
         and shirt.setback == earlier.setback
         and shirt.received == earlier.received + [step]
         and keeps_layer_clocks(earlier, step, shirt)
+        and shirt.has_counted == (earlier.has_counted or is_wet_print(earlier, action))
       :unload => false
     }
   }
@@ -376,6 +400,16 @@ pub fn Wheel.record(edit self, station: Size, action: Action, fault: Cause?) {
 
   claim @cycle == old @cycle and @seconds_stood == old @seconds_stood
 
+  // A shirt that's printed on its wet ink is in the batch, even after a fault. It joins just once,
+  // and nothing else joins.
+  claim @wipes == old @wipes
+  claim if (old @pallets)[station] is :sound(shirt) and is_wet_print(shirt, action) {
+    @batch.has(shirt.number)
+      and @batch == if shirt.has_counted { old @batch } else { old @batch + [shirt.number] }
+  } else {
+    @batch == old @batch
+  }
+
   // A shirt gets its number and its size as it's loaded.
   claim @loaded_lines
     == if action is :load(line) { old @loaded_lines + [line] } else { old @loaded_lines }
@@ -402,6 +436,7 @@ pub fn Wheel.record(edit self, station: Size, action: Action, fault: Cause?) {
       if shirt.needs_wet_print(@job) and not shirt.has_counted {
         shirt.has_counted = true
         @counted += 1
+        @batch = proof_only(@batch + [shirt.number])
       }
 
       shirt.receive(step)
@@ -524,8 +559,9 @@ pub fn Wheel.stand(edit self) {
   claim every station in 0..@pallets.size { (old self).stands_as(station, @pallets[station]) }
   claim @seconds_stood == old @seconds_stood + 1 and @cycle == old @cycle
   claim @loaded == old @loaded and @good == old @good and @is_stopping == old @is_stopping
-  claim @acted == old @acted
+  claim @acted == old @acted and @wipes == old @wipes and @batch == old @batch
   claim if (old self).is_work_done() { @is_work_done() }
+  claim if (old self).is_empty() { @is_empty() }
 
   // Each new loss says where its shirt stood, and which limit it passed.
   claim every at in old @losses.size..@losses.size {
@@ -625,16 +661,29 @@ fn Shirt.needs_wet_print(self, job: Job) -> Bool {
 
 // Returns how many seconds to wipe the screens for, if that's due before the stations fire.
 pub fn Wheel.wipe_due(self) -> Seconds? {
+  claim if result is some(seconds) {
+    @job.wiping is some(wiping) and (@batch.size, seconds) == (wiping.shirts, wiping.seconds)
+  }
+
+  // It's due just when there's a shirt to load, and an empty wheel would otherwise wait for ever.
+  claim (result is not none)
+    == (@is_empty() and not @is_stopping and not @is_filled() and @action_at(0) is none)
+
   wiping = try @job.wiping
-  is_due =
-    @counted == wiping.shirts and @pallets.all(pallet => pallet is :bare) and not @is_finished()
+  is_due = @counted == wiping.shirts and @is_empty() and not @is_finished()
   if is_due { wiping.seconds } else { none }
 }
 
 // Records that a wipe has ended.
 pub fn Wheel.wipe(edit self) {
+  proved require @is_empty()
+
+  claim identical(self, Wheel { ..old self, wipes: @wipes, counted: 0, batch: @batch })
+  claim @wipes == old @wipes + 1
+
   @wipes += 1
   @counted = 0
+  @batch = proof_only([])
 }
 
 // Begins a normal stop, which can't be called off.
@@ -649,7 +698,10 @@ pub fn Wheel.stop(edit self) {
 // Writes off every shirt that's still on the wheel.
 pub fn Wheel.abandon(edit self) {
   claim @pallets.all(pallet => pallet is not :sound(_))
-  claim @loaded == old @loaded and @good == old @good and @cycle == old @cycle
+  claim @loaded == old @loaded
+    and @good == old @good
+    and @cycle == old @cycle
+    and @wipes == old @wipes
   claim every at in old @losses.size..@losses.size {
     (old self).holds_lost(@losses[at]) and @losses[at].cause is :abandoned
   }
@@ -703,9 +755,11 @@ pub fn Wheel.is_filled(self) -> Bool {
   every line in 0..@good.size { @good[line] == @job.order[line].wanted }
 }
 
+pub fn Wheel.is_empty(self) -> Bool { @pallets.all(pallet => pallet is :bare) }
+
 // Whether the wheel is empty and nothing is left to load.
 pub fn Wheel.is_finished(self) -> Bool {
   claim result == (@pallets.all(pallet => pallet is :bare) and (@is_stopping or @is_filled()))
 
-  @pallets.all(pallet => pallet is :bare) and (@is_stopping or @line_to_load() is none)
+  @is_empty() and (@is_stopping or @line_to_load() is none)
 }
