@@ -263,6 +263,23 @@ test "whatever is spoiled, the screens are wiped after each full batch and no so
   expect_true_report(Story { ..story, inks: (story.inks.0, []), wet_inks, wiping })
 }
 
+// Here each of the early cycles is held briefly, so that wet time adds up across prints.
+test "however wet shirts are held up, just those that skin over or set are lost" (
+  story: Story,
+  wet_ink: (Color, Few),
+  holds: [Few; 24],
+  limits: (Brief, Few),
+) {
+  expect_true_report(
+    Story {
+      ..story,
+      wet_inks: [wet_ink] + story.wet_inks.first_items(2),
+      limits: (limits.0, 12, u8(limits.1)),
+    },
+    List.filled_by(holds.size, at => (Early(at + 1), Brief(holds[at]))),
+  )
+}
+
 // Goes through the cycles by the rules in NOTES.md, and checks when the press stood and loaded.
 fn expect_batches(story: Story, pauses: [Pause], wheel: Wheel, machine: Machine) {
   wanted = wheel.job.order.sum(line => Int(line.wanted))
