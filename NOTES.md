@@ -1,7 +1,7 @@
 # Notes
 
 ## Open questions
-None.
+- What should a count do that's below the shirts of that size which are already good, or unspoiled on the wheel? Setting it would give more than was ordered (rule 5), since those shirts are finished as usual. For now it's refused with "size unchanged" and the lowest count that would do, and the old count stands. The press could set that lowest count by itself instead.
 
 ## Rules that must always hold
 1. The wheel never turns until every station has confirmed that it's clear.
@@ -14,6 +14,8 @@ None.
 8. Once the press says that it's still, nothing moves until I type `resume`.
 9. No good shirt came off wet, or had any layer stand wet for longer than the wet limit.
 10. Between wipes, no more than the job's number of shirts are printed on wet ink, and no wipe happens with a shirt on the wheel.
+11. A change of a size's count never spoils a shirt, or alters the size of one that's loaded.
+12. Each size's `wanted` in the report is the last count that the press confirmed, or else the job's.
 
 ## Other rules
 - Cooling is counted in stops at a cooling station. Riding past other stations doesn't count.
@@ -24,7 +26,7 @@ None.
 - Replacements have no limit. Blanks never run out, so an order that keeps failing runs until it's stopped.
 - A fault at the unloader loses the shirt and leaves a bare pallet, which is loaded as usual.
 - If the `--watch` output is closed or can't be written, the press makes a normal stop, since the report would be lost too.
-- Sizes are loaded in the order of the job file. A replacement goes on the next pallet that's loaded, ahead of later sizes, and may have to wait for the next batch.
+- Sizes are loaded in the order of the job file. A replacement, or a shirt of a size that's raised, goes on the next pallet that's loaded, ahead of later sizes, and may have to wait for the next batch.
 - A shirt counts toward a wipe once, when a station first prints on its wet ink, even with a fault. The loader leaves a pallet bare if, as the stations are about to fire, those counted and the unspoiled ones that have yet to count make a full batch.
 - A wipe begins when a full batch has counted, every pallet is bare and there's a shirt to load. It comes at the start of the cycle, after any pause, and the loader works in that same cycle. None begins after a stop.
 - Time spent paused doesn't count toward a wipe, and `resume` shortens neither a wipe nor a jam. A stop lets a wipe end. A halt cuts it short, and it isn't counted. That goes for its last second too, and for a pause that's typed in that second.
@@ -33,8 +35,12 @@ None.
 - Only standing still counts toward the wet, warm and heat limits, and riding doesn't. A heater stays hot while the press stands, even if it wasn't fired.
 - A `--jam` begins when the press first tries to turn in that cycle. It may clear during a later pause, but time spent paused doesn't count toward the jam limit.
 - If a station or the wheel doesn't answer within a minute, the press halts. The command isn't sent again, since it may have been carried out.
+- Changes of a count are made and answered one by one, in the order that they came, at the start of each cycle and after each second of standing. At the start of a cycle, those that were typed before it come first, then its `--size`s, then any pause, and then any wipe.
+- A change that comes in the run's last stroke, or later, has no effect and no answer. That goes for a stroke in which `halt` is typed too, and for a change that's typed after `halt`.
+- A change lifts no pause and calls off no stop. During a stop it still decides whether the order counts as filled.
+- A change neither restarts a batch nor shortens a wipe. If it leaves nothing to load, no wipe begins.
 - If the input ends during a typed pause, the press halts, since nobody can resume. Otherwise the end of the input changes nothing.
-- If the reader of `--watch` falls behind, the press waits for it, and still takes commands. A pause gets its "paused" then too, within a tenth of a real second. That wait doesn't count toward any limit, and nor does time spent suspended, as by Ctrl-Z.
+- If the reader of `--watch` falls behind, the press waits for it, and still takes commands. A pause gets its "paused" then too, within a tenth of a real second. The press's clock doesn't run meanwhile, so a `size` is made and answered once the reader has caught up, before the stations next fire. That wait doesn't count toward any limit, and nor does time spent suspended, as by Ctrl-Z.
 - `resume` doesn't cut short a `--pause`. While one holds the press, `resume` says so in place of "resuming", and still lifts a typed pause. Two that are given for one cycle overlap.
 - A pause, a jam or a wipe runs at most 1,000 times as fast as real time, whatever the speed.
 - `--fault-percent` goes up to 99, since at 100 no order could be filled.
