@@ -71,7 +71,7 @@ pub fn drive(edit wheel: Wheel) -> Ending uses Press, Panel, Display, Stderr, ta
   // Whatever happens, each shirt that was loaded ends up good or lost.
   claim wheel.loaded == wheel.good.sum() + wheel.losses.size
   claim if result is :filled {
-    every line in 0..wheel.good.size { wheel.good[line] == wheel.job.order[line].wanted }
+    every line in 0..wheel.good.size { wheel.good[line] == wheel.wanted[line] }
   }
 
   // Each good shirt that never lost its cooling rode the laps that `plan` shows.

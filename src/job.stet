@@ -7,6 +7,7 @@ pub type Station = load | work(Step) | empty | unload
 
 pub type CoolingStops = Int where 0 <= it <= 100
 pub type Quantity = Int where 1 <= it <= 1_000_000_000
+pub type Count = Int where 0 <= it <= 1_000_000_000  // what a size may be changed to during a run
 
 // A layer of ink is either left wet for the next, or dried and then cooled for some stops.
 pub type Finish = wet | dried(cooling_stops: CoolingStops)

@@ -42,10 +42,10 @@ fn size_table(wheel: Wheel) -> Text {
   var rows: List<List<Text>> = [["size", "wanted", "good", "lost", "short"]]
   for line, ordered in wheel.job.order {
     lost = wheel.losses.count(loss => loss.line == line)
-    rows.push(size_row(ordered.size_name, ordered.wanted, wheel.good[line], lost))
+    rows.push(size_row(ordered.size_name, wheel.wanted[line], wheel.good[line], lost))
   }
 
-  wanted = wheel.job.order.sum(ordered => Int(ordered.wanted))
+  wanted = wheel.wanted.sum(count => Int(count))
   rows.push(size_row("total", wanted, wheel.good.sum(), wheel.losses.size))
   unicode.format_table(rows, [:left, :right, :right, :right, :right])
 }

@@ -65,6 +65,19 @@ test "a long run lists every loss, in every size" {
   expect_reads_back(wheel)
 }
 
+test "the report goes by the new counts, and a size that's set to 0 keeps its row" {
+  var wheel = wheel_after([7, 7, 7, 7, 7])
+  expect wheel.set_wanted(0, 7) and wheel.set_wanted(1, 0)
+  expect size_table(wheel) == """
+    size   wanted  good  lost  short
+    S           7     1     1      6
+    M           0     0     3      0
+    L           9     0     0      9
+    total      16     1     4     15
+
+    """
+}
+
 test "a halt by the machine says what failed" {
   wheel = wheel_after([7, 7])
   expect summary(wheel, :halted(:silent_station(2)))

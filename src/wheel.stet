@@ -1,5 +1,5 @@
 // Keeps track of the shirts on the wheel, and decides what each station does to them.
-import ./job { Job, Seconds, Step }
+import ./job { Count, Job, Seconds, Step }
 import ./route { Setback, Visit, is_before }
 
 // What a station is told to do. A line is a position in the job's order, and so stands for a size.
@@ -35,7 +35,8 @@ pub type Wheel {
   pub readonly cycle: Int = 1,          // one more than the number of turns
   pub readonly seconds_stood: Int = 0,  // in this cycle
   pub readonly loaded: Int = 0,
-  pub readonly good: List<Int>,  // by line
+  pub readonly wanted: List<Count>,  // by line, with any changes since the job was read
+  pub readonly good: List<Int>,      // by line
   pub readonly losses: List<Loss> = [],
   pub readonly is_stopping: Bool = false,
   pub readonly wipes: Int = 0,
@@ -53,6 +54,7 @@ pub type Wheel {
   pub readonly acted: ProofOnly<List<Size>> = proof_only([]),
 }
   claim @pallets.size == @job.stations.size and @good.size == @job.order.size
+  claim @wanted.size == @job.order.size
 
   // No shirt has had a step twice, out of order, or without the one before it.
   claim every pallet in @pallets {
@@ -149,9 +151,7 @@ pub type Wheel {
   }
 
   // No size is overfilled, even if every shirt on the wheel comes out well.
-  claim every line in 0..@good.size {
-    @good[line] + in_progress(@pallets, line) <= @job.order[line].wanted
-  }
+  claim every line in 0..@good.size { @good[line] + in_progress(@pallets, line) <= @wanted[line] }
 
   // Dry ink has no wet time left over to spoil it.
   claim every pallet in @pallets {
@@ -263,22 +263,24 @@ pub fn Wheel.new(take job: Job) -> Wheel {
     and not result.is_stopping
   claim result.seconds_stood == 0 and result.pallets.all(pallet => pallet is :bare)
   claim result.acted.is_empty() and result.wipes == 0 and result.counted == 0
+  claim every line, ordered in result.job.order { result.wanted[line] == ordered.wanted }
 
   pallets = List.filled(job.stations.size, Pallet.bare)
+  wanted = job.order.map(ordered => Count(ordered.wanted))
   good = List.filled(job.order.size, 0)
   spec plan = route.route(job)
-  Wheel { job, pallets, good, plan: proof_only(plan) }
+  Wheel { job, pallets, wanted, good, plan: proof_only(plan) }
 }
 
 // Returns the first size that's short. A spoiled shirt makes its size short again, which is how it
 // gets replaced.
 fn Wheel.line_to_load(self) -> Size? {
   claim if result is some(line) {
-    line < @good.size and @good[line] + in_progress(@pallets, line) < @job.order[line].wanted
+    line < @good.size and @good[line] + in_progress(@pallets, line) < @wanted[line]
   }
 
-  for line, ordered in @job.order {
-    if @good[line] + in_progress(@pallets, line) < ordered.wanted { return line }
+  for line, wanted in @wanted {
+    if @good[line] + in_progress(@pallets, line) < wanted { return line }
   }
 
   none
@@ -315,9 +317,8 @@ pub fn Wheel.action_at(self, station: Size) -> Action? {
   // Unless the press is stopping or the batch is full, a bare pallet at the loader gets a shirt
   // while any size is short.
   claim if station == 0 and @pallets[0] is :bare and not @is_stopping and not @is_batch_full() {
-    result is some(:load(_)) or every line in 0..@good.size {
-      @good[line] + in_progress(@pallets, line) == @job.order[line].wanted
-    }
+    result is some(:load(_))
+      or every line in 0..@good.size { @good[line] + in_progress(@pallets, line) == @wanted[line] }
   }
 
   match (@job.stations[station], @pallets[station]) {
@@ -686,6 +687,31 @@ pub fn Wheel.wipe(edit self) {
   @batch = proof_only([])
 }
 
+// The size's shirts that are good, or will be unless they're spoiled.
+pub fn Wheel.committed(self, line: Size) -> Int {
+  require line < @good.size
+
+  @good[line] + in_progress(@pallets, line)
+}
+
+// Sets how many of a size are wanted in all. Returns false if that's too few, since the shirts on
+// the wheel are finished whatever is wanted.
+pub fn Wheel.set_wanted(edit self, line: Size, count: Count) -> Bool {
+  require line < @wanted.size
+
+  claim result == (count >= @good[line] + in_progress(@pallets, line))
+  claim every at in 0..@wanted.size {
+    @wanted[at] == if result and at == line { count } else { (old @wanted)[at] }
+  }
+
+  // No shirt is touched, and nor is the batch or a stop.
+  claim identical(self, Wheel { ..old self, wanted: @wanted })
+
+  if count < @committed(line) { return false }
+  @wanted[line] = count
+  true
+}
+
 // Begins a normal stop, which can't be called off.
 pub fn Wheel.stop(edit self) {
   // Every station but the loader goes on just as it would have.
@@ -752,7 +778,7 @@ pub fn Wheel.turn(edit self) {
 }
 
 pub fn Wheel.is_filled(self) -> Bool {
-  every line in 0..@good.size { @good[line] == @job.order[line].wanted }
+  every line in 0..@good.size { @good[line] == @wanted[line] }
 }
 
 pub fn Wheel.is_empty(self) -> Bool { @pallets.all(pallet => pallet is :bare) }

@@ -59,6 +59,26 @@ test "a spoiled shirt gets no more work, and a fault as it comes off doesn't cou
   expect wheel.losses.size == 1
 }
 
+test "a size that's raised is loaded ahead of later sizes" {
+  var wheel = small_wheel("size S 1\nsize M 3")
+  for _ in 0..2 { _ = wheel.run_cycle() }
+  expect wheel.set_wanted(0, 2)
+  expect wheel.run_to_end().filter(action => action is :load(_)) == [:load(0), :load(1), :load(1)]
+  expect wheel.good == [2, 3] and wheel.is_filled()
+}
+
+test "a size can be lowered to its good and unspoiled shirts, and no further" {
+  var wheel = small_wheel("size M 9")
+  for _ in 0..10 { _ = wheel.run_cycle() }
+  _ = wheel.run_cycle(faulty_station: 0)
+
+  // Two shirts are good, three are on their second lap, and the sixth is spoiled.
+  expect not wheel.set_wanted(0, each(0..5)) and wheel.wanted == [9]
+  expect wheel.set_wanted(0, 5)
+  _ = wheel.run_to_end()
+  expect wheel.good == [5] and wheel.loaded == 6 and wheel.is_filled()
+}
+
 // Stands for that long, and returns all the losses so far.
 fn Wheel.stand_for(edit self, seconds: Int) -> List<(Int, Cause)> {
   for _ in 0..seconds { @stand() }
