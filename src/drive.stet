@@ -5,6 +5,7 @@ import ./operator
 import ./panel { Panel }
 import ./press { Press }
 import ./route
+import ./size_change { SizeChange }
 import ./wheel { Action, Cause, Wheel }
 
 // Why the press can't go on.
@@ -151,12 +152,28 @@ fn run_cycles(edit wheel: Wheel) {
     invariant wheel.cycle == (old wheel).cycle + Press.turn.calls.size
     invariant wheel.is_stopping or not was_stop_ordered()
 
+    change_sizes(edit wheel)
     obey_panel(edit wheel)
     if wheel.wipe_due() is some(seconds) { wipe_screens(edit wheel, seconds) }
     prove is_panel_fresh()  // Without this, the proof needs a long search.
     fire_stations(edit wheel)
     if wheel.is_finished() { return }
     turn_when_clear(edit wheel)
+  }
+}
+
+// Makes or refuses each change of a size's count that has come, and tells the operator which.
+fn change_sizes(edit wheel: Wheel) {
+  while Panel.take_change(wheel.cycle) is some(change) { change_size(edit wheel, change) }
+}
+
+fn change_size(edit wheel: Wheel, change: SizeChange) {
+  line = wheel.job.line_of(change.size_name)
+    else return operator.refuse_size(:no_such_size(change.size_name))
+  if wheel.set_wanted(line, change.count) {
+    operator.confirm_size(wheel.job, line, change.count)
+  } else {
+    operator.refuse_size(:too_few(change.size_name, wheel.committed(line)))
   }
 }
 

@@ -87,6 +87,11 @@ pub fn Job.new(
   Job { stations, recipe, order, limits, wiping: if has_wet_ink { wiping } else { none } }
 }
 
+// Returns the size's position in the order.
+pub fn Job.line_of(self, size_name: Str) -> Size? {
+  @order.find_where(ordered => ordered.size_name == size_name)
+}
+
 // Whether shirts go on at the first station, come off at the last, and do neither anywhere else.
 fn is_loop(stations: [Station]) -> Bool {
   stations.size >= 2 and every at in 0..stations.size {

@@ -13,6 +13,7 @@ import ./panel { Controls, Panel }
 import ./press { Press }
 import ./report
 import ./simulator { Simulator, Speed }
+import ./size_change { Scheduled }
 import ./watch { Watch }
 import ./wheel { Wheel }
 
@@ -30,6 +31,7 @@ data RunOptions {
   seed: Int = 1,               // chooses those faults
   pauses: List<Pause>,         // pause at the start of this cycle
   stop: Cycle?,                // make a normal stop at the start of this cycle
+  sizes: List<Scheduled>,      // set how many of this size are wanted, at the start of this cycle
 }
 
 Command is cli.Cli
@@ -38,7 +40,8 @@ RunOptions is cli.Cli {
   faults as "--fault CYCLE:STATION",
   jams as "--jam CYCLE:STATION:SECONDS",
   pauses as "--pause CYCLE:SECONDS",
-  stop as "--stop CYCLE"
+  stop as "--stop CYCLE",
+  sizes as "--size CYCLE:NAME:COUNT"
 }
 
 // The controller's claims cover everything that the program tells the press.
@@ -111,8 +114,14 @@ fn run(job: Job, options: RunOptions) -> u8 {
     return refuse("--fault and --jam need a station from 1 to {job.stations.size}")
   }
 
+  for scheduled in options.sizes {
+    if job.line_of(scheduled.change.size_name) is none {
+      return refuse("--size {scheduled} needs a size that's in the job")
+    }
+  }
+
   with Press = Simulator { speed: options.speed, mishaps },
-      Panel = Controls.new(options.stop, options.pauses),
+      Panel = Controls.new(options.stop, options.pauses, options.sizes),
       Display = Watch { is_on: options.watch } {
     sockets.receive_signals([:int, :term, :hup], signals => {
       Console.print(report.laps_line(job))

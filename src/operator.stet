@@ -1,10 +1,25 @@
 // Listens to the operator while the press runs, on standard input and by signals.
 import io
 import sockets
+import system
 import tasks
+import ./job { Count, Job }
 import ./panel { Button, Panel }
 
 const max_line_bytes = 200  // A longer line is skipped, as it can't be a button's name.
+
+// Why a size's count can't be changed.
+pub type Refusal = no_such_size(size_name: Text) | too_few(size_name: Text, committed: Int)
+
+pub Refusal is Shown {
+  fn text(self) -> Text {
+    match self {
+      :no_such_size(size_name) => "the job has no size {size_name}"
+      :too_few(size_name, committed) =>
+        "{size_name} can't go below the {committed} already good or on the wheel"
+    }
+  }
+}
 
 // Runs until it's canceled.
 pub fn listen(signals: sockets.SignalQueue) {
@@ -92,6 +107,14 @@ pub fn confirm_pause() {
   if Panel.take_new_pause() {
     io.print_error("carousel: paused: the press is still, type resume to go on")
   }
+}
+
+pub fn confirm_size(job: Job, line: Size, count: Count) {
+  io.print_error("carousel: size {job.order[line].size_name} is now {count}")
+}
+
+pub fn refuse_size(refusal: Refusal) {
+  io.print_error("carousel: size unchanged: {system.unquoted_line("{refusal}")}")
 }
 
 fn explain_buttons() {

@@ -1,6 +1,7 @@
 // The operator's buttons. Tasks that listen to the operator push them, and the controller reads
 // them.
 import ./mishaps { Cycle, Pause }
+import ./size_change { Scheduled, SizeChange }
 
 pub table Button | notice: Str {
   pause          | "pausing: wait until the press is still"
@@ -12,8 +13,9 @@ pub table Button | notice: Str {
 pub data Orders { is_paused: Bool = false, is_stopped: Bool = false, is_halted: Bool = false }
 
 pub type Controls {
-  stop_cycle: Cycle?,   // when stop pushes itself
-  pauses: List<Pause>,  // which begin and end by themselves
+  stop_cycle: Cycle?,         // when stop pushes itself
+  pauses: List<Pause>,        // which begin and end by themselves
+  changes: Deque<Scheduled>,  // those that the controller has yet to take, by cycle
   pushed: Orders = Orders {},
   is_pause_new: Bool = false,  // whether one has been pushed since take_new_pause was last called
 
@@ -21,7 +23,7 @@ pub type Controls {
   cycle: Int = 1,
   seconds_stood: Int = 0,
 }
-  // Nothing calls off a stop or a halt, or changes the schedule.
+  // Nothing calls off a stop or a halt, or changes the schedule of stops and pauses.
   claim every method {
     (@pushed.is_stopped or not old @pushed.is_stopped)
       and (@pushed.is_halted or not old @pushed.is_halted)
@@ -29,13 +31,24 @@ pub type Controls {
       and @pauses == old @pauses
   }
 
-pub shared port Panel = Controls { push, is_held, take_new_pause, is_pause_due, orders }
+pub shared port Panel = Controls {
+  push,
+  is_held,
+  take_new_pause,
+  is_pause_due,
+  take_change,
+  orders,
+}
 
-pub fn Controls.new(stop_cycle: Cycle? = none, take pauses: List<Pause> = []) -> Controls {
+pub fn Controls.new(
+  stop_cycle: Cycle? = none,
+  take pauses: List<Pause> = [],
+  changes: [Scheduled] = [],
+) -> Controls {
   claim result.stop_cycle == stop_cycle and result.pauses == old pauses
   claim result.pushed == Orders { is_paused: false, is_stopped: false, is_halted: false }
 
-  Controls { stop_cycle, pauses }
+  Controls { stop_cycle, pauses, changes: Deque.of(changes.sorted_by(change => change.cycle)) }
 }
 
 fn Controls.push(edit self, button: Button) {
@@ -69,6 +82,12 @@ fn Controls.take_new_pause(edit self) -> Bool {
 // Whether one of the pauses that end by themselves is holding the press.
 fn Controls.is_pause_due(self) -> Bool {
   @pauses.any(pause => pause.cycle == @cycle and @seconds_stood < pause.seconds)
+}
+
+// Returns the next change of a size's count that's due.
+fn Controls.take_change(edit self, cycle: Int) -> SizeChange? {
+  if (try @changes.first()).cycle > cycle { return none }
+  @changes.pop_front()?.change
 }
 
 fn Controls.orders(edit self, cycle: Int, seconds_stood: Int) -> Orders {
