@@ -5,7 +5,7 @@ import ./operator
 import ./panel { Panel }
 import ./press { Press }
 import ./route
-import ./size_change { SizeChange }
+import ./size_change { Request }
 import ./wheel { Action, Cause, Wheel }
 
 // Why the press can't go on.
@@ -163,11 +163,13 @@ fn run_cycles(edit wheel: Wheel) {
 }
 
 // Makes or refuses each change of a size's count that has come, and tells the operator which.
+// That's done after a turn or a second of standing, and not after a stroke, which may be the last.
 fn change_sizes(edit wheel: Wheel) {
-  while Panel.take_change(wheel.cycle) is some(change) { change_size(edit wheel, change) }
+  while Panel.take_request(wheel.cycle) is some(request) { change_size(edit wheel, request) }
 }
 
-fn change_size(edit wheel: Wheel, change: SizeChange) {
+fn change_size(edit wheel: Wheel, request: Request) {
+  :change(change) = request else return operator.refuse_size(:unreadable)
   line = wheel.job.line_of(change.size_name)
     else return operator.refuse_size(:no_such_size(change.size_name))
   if wheel.set_wanted(line, change.count) {
@@ -390,6 +392,7 @@ fn stand(edit wheel: Wheel) {
 
   if Press.stand() is not :stood { fail Halt.wheel_failed }
   wheel.stand()
+  change_sizes(edit wheel)
 }
 
 type Attempt = turned | blocked(station: Size)

@@ -305,8 +305,11 @@ test "typing halt, or a second Ctrl-C, leaves the shirts on the wheel" with scen
 
 test "other input gets a hint, and the next command still works" with scenarios {
   with_carousel(() => {
-    done = run_command("run team.job", input: "faster\n\n{"x".repeat(500)}\n stop \n")
-    expect done.exit_code == 1 and done.stderr.count("type one of") == 2
+    length = each(500, 5000)
+    if length > 500 { sim.set_max_delay(0ms) }  // A delay for each byte would outlast the run.
+    done = run_command("run team.job", input: "faster\n\n{"x".repeat(length)}\n stop \n")
+    hint = "carousel: type one of pause, resume, stop, halt, size NAME COUNT\n"
+    expect done.exit_code == 1 and done.stderr.count(hint) == 2
   })
 }
 
@@ -836,6 +839,121 @@ test "a pause at the end of the input is answered, and then halts" with scenario
     done = run_command("run a.job --pause 1:500", input: "pause\n")
     expect done.exit_code == 3 and done.stdout.contains("Halted by the operator after 1 cycle.")
     expect done.stderr.starts_with(pausing)
+  })
+}
+
+const bad_count = "expected `size NAME COUNT`, with a count from 0 to 1,000,000,000"
+
+test "each typed size is answered in turn, and the run goes on" with scenarios {
+  with_carousel(() => {
+    write_file("a.job", red_job("size S 12\nsize M 1"))
+    expect run_command("run a.job", input: "size M 3\nsize XL 2\nsize S many\n") == CommandResult {
+      stdout: """
+        Each shirt needs 1 lap.
+        Order filled after 18 cycles.
+
+        size   wanted  good  lost  short
+        S          12    12     0      0
+        M           3     3     0      0
+        total      15    15     0      0
+
+        No shirts were lost.
+
+        """,
+      stderr: """
+        carousel: size M is now 3
+        carousel: size unchanged: the job has no size XL
+        carousel: size unchanged: {bad_count}
+
+        """,
+    }
+  })
+}
+
+test "a typed size that can't be made gets one line, and changes nothing" with scenarios {
+  with_carousel(() => {
+    (line, reason) = each(
+      ("size", bad_count),
+      ("size M", bad_count),
+      ("size M 3 4", bad_count),
+      ("size M -1", bad_count),
+      ("size M 1000000001", bad_count),
+      ("size M {"9".repeat(500)}", bad_count),
+      ("size m 3", "the job has no size m"),
+      ("size \u{1b}[31m 3", `the job has no size \x1b[31m`),
+      ("size S 0", "S can't go below the 1 already good or on the wheel"),
+    )
+
+    expect run_command("run team.job", input: "{line}\n") == CommandResult {
+      stdout: run_command("run team.job").stdout,
+      stderr: "carousel: size unchanged: {reason}\n",
+    }
+  })
+}
+
+test "any size that a job can name can be changed" with scenarios {
+  with_carousel(() => {
+    name = each("kids:8", "größe", "pause", "X".repeat(5000))
+    if name.size > 500 { sim.set_max_delay(0ms) }  // A delay for each byte would outlast the run.
+    write_file("a.job", red_job("size S 2\nsize {name} 1"))
+    done = run_command("run a.job --size 1:{name}:2", input: " size\t{name}  3 \r\n")
+    expect done.stderr == "carousel: size {name} is now 2\ncarousel: size {name} is now 3\n"
+    expect done.exit_code == 0 and done.stdout.contains("Order filled after 8 cycles.")
+  })
+}
+
+test "a size that's typed in a stroke is made before the next, and before its --size"
+    with scenarios {
+  with_carousel(() => {
+    sim.set_max_delay(0ms)
+    write_file("long.job", one_lap_job("size M 9"))
+    process = start_command("run long.job --speed 1 --size 4:M:3")
+    wait(12s)
+    process.type_text("size M 20\n")
+    expect process.wait_for_exit(1m) == 0 and process.stdout().contains("total       3     3     0")
+    expect process.stderr() == "carousel: size M is now 20\ncarousel: size M is now 3\n"
+  })
+}
+
+test "a size is answered within a second of a pause, which it doesn't lift" with scenarios {
+  with_carousel(() => {
+    process = start_long_order()
+    process.type_text("pause\n")
+    wait(5500ms)
+    process.type_text("size M 3\n")
+    wait(1s)
+    expect process.stderr() == "{pausing}{paused}carousel: size M is now 3\n"
+    expect process.wait_for_exit(10m) is none
+
+    // The long pause has spoiled two of the three, and they're replaced.
+    process.type_text("resume\n")
+    expect process.wait_for_exit(2m) == 0 and process.stdout().contains("total       3     3     2")
+  })
+}
+
+test "a size that's typed in the last stroke, or after halt, has no effect" with scenarios {
+  with_carousel(() => {
+    sim.set_max_delay(0ms)
+    write_file("small.job", one_lap_job("size M 3"))
+    (after, typed) = each(
+      (38s, "size M 9\n"),
+      (12s, "size M 9\nhalt\n"),
+      (4500ms, "halt\nsize M 9\n"),  // in a turn
+    )
+
+    process = start_command("run small.job --speed 1")
+    wait(after)
+    process.type_text(typed)
+    expect process.wait_for_exit(1m) == if typed.contains("halt") { 3 } else { 0 }
+    expect process.stdout().contains("total       3 ") and not process.stderr().contains("size")
+  })
+}
+
+test "a size that's typed while the press stands is made, even if halt comes next" with scenarios {
+  with_carousel(() => {
+    done = run_command("run team.job --pause 1:500", input: "size M 7\nhalt\n")
+    expect done.exit_code == 3 and done.stdout.contains("M           7     0     0      7")
+    expect done.stderr.contains("carousel: size M is now 7\n")
   })
 }
 

@@ -5,15 +5,22 @@ import system
 import tasks
 import ./job { Count, Job }
 import ./panel { Button, Panel }
+import ./size_change
 
-const max_line_bytes = 200  // A longer line is skipped, as it can't be a button's name.
+// A line may have this many bytes besides a size's name, which is all that a terminal lets through.
+// A longer one is skipped.
+const spare_line_bytes = 4096
 
 // Why a size's count can't be changed.
-pub type Refusal = no_such_size(size_name: Text) | too_few(size_name: Text, committed: Int)
+pub type Refusal =
+  | unreadable
+  | no_such_size(size_name: Text)
+  | too_few(size_name: Text, committed: Int)
 
 pub Refusal is Shown {
   fn text(self) -> Text {
     match self {
+      :unreadable => "expected `size NAME COUNT`, with a count from 0 to 1,000,000,000"
       :no_such_size(size_name) => "the job has no size {size_name}"
       :too_few(size_name, committed) =>
         "{size_name} can't go below the {committed} already good or on the wheel"
@@ -22,11 +29,14 @@ pub Refusal is Shown {
 }
 
 // Runs until it's canceled.
-pub fn listen(signals: sockets.SignalQueue) {
-  _ = tasks.all(listen_to_input, () => listen_to_signals(signals))
+pub fn listen(signals: sockets.SignalQueue, longest_name_bytes: Size) {
+  _ = tasks.all(
+    () => listen_to_input(longest_name_bytes + spare_line_bytes),
+    () => listen_to_signals(signals),
+  )
 }
 
-fn listen_to_input() {
+fn listen_to_input(max_line_bytes: Size) {
   // Only the operator can say that it's safe to move again.
   claim before push(button) {
     if button is :resume {
@@ -38,7 +48,7 @@ fn listen_to_input() {
   while tasks.yield_now() {
     line = io.read_stdin_line(max_line_bytes) catch e {
       if e.reason is :too_large {
-        explain_buttons()
+        explain_commands()
         continue
       }
 
@@ -49,11 +59,14 @@ fn listen_to_input() {
       none
     }
 
-    word = (line else break).trim().utf8_lossy()
-    if Button.from_name(word) is some(button) {
+    command = (line else break).trim().utf8_lossy()
+    words = command.words().list()
+    if Button.from_name(command) is some(button) {
       push(button)
-    } else if not word.is_empty() {
-      explain_buttons()
+    } else if words is ["size", ..] {
+      Panel.add_request(size_change.parse_request(words[1..]))
+    } else if not command.is_empty() {
+      explain_commands()
     }
   }
 
@@ -117,6 +130,7 @@ pub fn refuse_size(refusal: Refusal) {
   io.print_error("carousel: size unchanged: {system.unquoted_line("{refusal}")}")
 }
 
-fn explain_buttons() {
-  io.print_error("carousel: type one of {Button.all.map(button => button.name).join(", ")}")
+fn explain_commands() {
+  buttons = Button.all.map(button => button.name).join(", ")
+  io.print_error("carousel: type one of {buttons}, size NAME COUNT")
 }

@@ -1,7 +1,7 @@
 // The operator's buttons. Tasks that listen to the operator push them, and the controller reads
 // them.
 import ./mishaps { Cycle, Pause }
-import ./size_change { Scheduled, SizeChange }
+import ./size_change { Request, Scheduled }
 
 pub table Button | notice: Str {
   pause          | "pausing: wait until the press is still"
@@ -13,9 +13,10 @@ pub table Button | notice: Str {
 pub data Orders { is_paused: Bool = false, is_stopped: Bool = false, is_halted: Bool = false }
 
 pub type Controls {
-  stop_cycle: Cycle?,         // when stop pushes itself
-  pauses: List<Pause>,        // which begin and end by themselves
-  changes: Deque<Scheduled>,  // those that the controller has yet to take, by cycle
+  stop_cycle: Cycle?,               // when stop pushes itself
+  pauses: List<Pause>,              // which begin and end by themselves
+  changes: Deque<Scheduled>,        // those that the controller has yet to take, by cycle
+  typed: Deque<Request> = Deque(),  // likewise, in the order that they came
   pushed: Orders = Orders {},
   is_pause_new: Bool = false,  // whether one has been pushed since take_new_pause was last called
 
@@ -36,7 +37,8 @@ pub shared port Panel = Controls {
   is_held,
   take_new_pause,
   is_pause_due,
-  take_change,
+  add_request,
+  take_request,
   orders,
 }
 
@@ -84,10 +86,16 @@ fn Controls.is_pause_due(self) -> Bool {
   @pauses.any(pause => pause.cycle == @cycle and @seconds_stood < pause.seconds)
 }
 
-// Returns the next change of a size's count that's due.
-fn Controls.take_change(edit self, cycle: Int) -> SizeChange? {
-  if (try @changes.first()).cycle > cycle { return none }
-  @changes.pop_front()?.change
+// Keeps a typed change of a size's count for the controller. After a halt, it's too late for one.
+fn Controls.add_request(edit self, take request: Request) {
+  if not @pushed.is_halted { @typed.push_back(request) }
+}
+
+// Returns the next change that's due. Those that were typed came before this cycle's own.
+fn Controls.take_request(edit self, cycle: Int) -> Request? {
+  if @typed.pop_front() is some(request) { return request }
+  if @pushed.is_halted or (try @changes.first()).cycle > cycle { return none }
+  :change((try @changes.pop_front()).change)
 }
 
 fn Controls.orders(edit self, cycle: Int, seconds_stood: Int) -> Orders {

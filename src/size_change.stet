@@ -7,6 +7,14 @@ pub data SizeChange { size_name: Text, count: Count }
 // One that's given on the command line, for the start of a cycle.
 pub data Scheduled { cycle: Cycle, change: SizeChange }
 
+pub type Request = change(SizeChange) | unreadable
+
+// Reads the words that were typed after `size`.
+pub fn parse_request(words: [Str]) -> Request {
+  [size_name, count] = words else return :unreadable
+  :change(parse_change(size_name, count) else return :unreadable)
+}
+
 fn parse_change(size_name: Str, count: Str) -> SizeChange? {
   SizeChange { size_name, count: try Count.of(try count.to_int()) }
 }
