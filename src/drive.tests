@@ -7,6 +7,7 @@ import ./job_file
 import ./mishaps { Pause }
 import ./panel { Controls }
 import ./route
+import ./size_change { Scheduled, SizeChange }
 import ./watch { Watch }
 
 with Panel = Controls.new(), Display = Watch { is_on: false }
@@ -35,7 +36,7 @@ fn run(job: Job, troubles: [((Int, Int), Trouble)] = []) -> Run {
         garment.line == line and garment.marks == job.recipe and not garment.is_damaged()
       })
 
-      expect good <= perfect <= job.order[line].wanted
+      expect good <= perfect <= wheel.wanted[line]
     }
 
     Run { ending, wheel, machine }
@@ -150,6 +151,7 @@ test "a jam that clears during a pause doesn't turn the wheel, or count toward i
 
 // Generated runs use small numbers, so that their events often meet a shirt, and each other.
 type Color = red | blue
+type ShirtSize = small | large
 type Extra = screen(Color) | heater | cooler | empty
 type Few = Int where 0 <= it <= 3
 type Early = Int where 1 <= it <= 24
@@ -168,6 +170,7 @@ data Story {
   jams: AFew<(Early, Early, Brief)>,
   pauses: AFew<(Early, Brief)>,
   stop_cycle: Early?,
+  changes: AFew<(Early, ShirtSize, Brief)>,
 }
 
 fn Story.all_inks(self) -> List<Ink> {
@@ -202,8 +205,8 @@ fn Story.job(self) -> Job {
     [Station.load] + middle + [Station.unload],
     @all_inks(),
     [
-      OrderLine { size_name: "S", wanted: 1 + @sizes.0 },
-      OrderLine { size_name: "L", wanted: 1 + 3 * @sizes.1 },
+      OrderLine { size_name: ShirtSize.small.name, wanted: 1 + @sizes.0 },
+      OrderLine { size_name: ShirtSize.large.name, wanted: 1 + 3 * @sizes.1 },
     ],
     Limits { wet: @limits.0, heat: @limits.1, warm: @limits.2, jam: 10 },
     @wiping.map(((more, seconds)) => Wiping { shirts: 1 + more, seconds }),
@@ -280,9 +283,43 @@ test "however wet shirts are held up, just those that skin over or set are lost"
   )
 }
 
-// Goes through the cycles by the rules in NOTES.md, and checks when the press stood and loaded.
-fn expect_batches(story: Story, pauses: [Pause], wheel: Wheel, machine: Machine) {
-  wanted = wheel.job.order.sum(line => Int(line.wanted))
+// Here a count changes in each of the early cycles, to near what has been loaded by then.
+test "however the counts change, each size gets its latest count and no more" (
+  story: Story,
+  changes: [(ShirtSize, Few); 12],
+) {
+  expect_true_report(story, more_changes: List.filled_by(changes.size, at => {
+    (Early(at + 1), changes[at].0, Brief(at / 3 + changes[at].1))
+  }))
+}
+
+// Returns what's wanted of each size once the cycle has begun. A change is refused if more of its
+// size had been loaded by then, and not damaged.
+fn wanted_in(cycle: Int, job: Job, changes: [Scheduled], garments: [Garment]) -> List<Int> {
+  var wanted = job.order.map(line => Int(line.wanted))
+  for now in 1..=cycle {
+    for scheduled in changes.filter(scheduled => scheduled.cycle == now) {
+      line = if scheduled.change.size_name == "small" { 0 } else { 1 }
+      sound = garments.count(garment => {
+        garment.line == line and garment.loaded_in < now and (garment.damage?.cycle else now) >= now
+      })
+
+      if scheduled.change.count >= sound { wanted[line] = scheduled.change.count }
+    }
+  }
+
+  wanted
+}
+
+// Goes through the cycles by the rules in NOTES.md, and checks when the press stood, and what it
+// loaded.
+fn expect_batches(
+  story: Story,
+  pauses: [Pause],
+  changes: [Scheduled],
+  wheel: Wheel,
+  machine: Machine,
+) {
   everything = machine.unloaded + machine.garments.values()
   wiping = if story.wet_inks.is_empty() { none } else { story.wiping }
   var wipes = 0, wiped_away = 0
@@ -291,8 +328,13 @@ fn expect_batches(story: Story, pauses: [Pause], wheel: Wheel, machine: Machine)
     so_far = opening.unloaded + opening.on_wheel
     var seconds =
       pauses.filter(pause => pause.cycle == cycle).map(pause => Int(pause.seconds)).max() else 0
+    wanted = wanted_in(cycle, wheel.job, changes, everything)
+    short_line = [0, 1].find_where(line => {
+      so_far.count(garment => garment.line == line and not garment.is_damaged()) < wanted[line]
+    })
+
     var loads = opening.is_loader_bare
-      and so_far.count(garment => not garment.is_damaged()) < wanted
+      and short_line is not none
       and not (story.stop_cycle is some(stop) and stop <= cycle)
 
     if wiping is some((more, wipe_seconds)) {
@@ -310,16 +352,25 @@ fn expect_batches(story: Story, pauses: [Pause], wheel: Wheel, machine: Machine)
     }
 
     expect opening.seconds_stood == seconds
-    expect everything.any(garment => garment.loaded_in == cycle) == loads
+    expect everything.first_where(garment => garment.loaded_in == cycle)?.line
+      == if loads { short_line.map(line => Int(line)) } else { none }
   }
 
   expect wheel.wipes == wipes
 }
 
-fn expect_true_report(story: Story, more_pauses: [(Early, Brief)] = []) {
+fn expect_true_report(
+  story: Story,
+  more_pauses: [(Early, Brief)] = [],
+  more_changes: [(Early, ShirtSize, Brief)] = [],
+) {
   job = story.job()
   pauses = (story.pauses + more_pauses).map(((cycle, seconds)) => Pause { cycle, seconds })
-  Run { ending, wheel, machine } = with Panel = Controls.new(story.stop_cycle, pauses) {
+  changes = (story.changes + more_changes).map(((cycle, size, count)) => {
+    Scheduled { cycle, change: SizeChange { size_name: size.name, count } }
+  })
+
+  Run { ending, wheel, machine } = with Panel = Controls.new(story.stop_cycle, pauses, changes) {
     run(job, story.troubles(job.stations.size))
   }
 
@@ -351,10 +402,13 @@ fn expect_true_report(story: Story, more_pauses: [(Early, Brief)] = []) {
       }
   }
 
-  expect_batches(story, pauses, wheel, machine)
+  expect_batches(story, pauses, changes, wheel, machine)
   if story.stop_cycle is some(cycle) { expect everything.all(garment => garment.loaded_in < cycle) }
 
-  is_filled = wheel.good == job.order.map(line => Int(line.wanted))
+  wanted = wanted_in(machine.turns + 1, job, changes, everything)
+  expect wheel.wanted.map(count => Int(count)) == wanted
+
+  is_filled = wheel.good == wanted
   match ending {
     :filled => expect is_filled and machine.garments.is_empty()
     :stopped =>
@@ -384,4 +438,27 @@ test "the operator and the stations can act in any order" {
 
   expect done.ending == :stopped and done.machine.garments.is_empty()
   expect done.wheel.good.sum() == done.machine.unloaded.count(garment => not garment.is_damaged())
+}
+
+test "a count can change while the stations work, and while the operator pauses" {
+  change_after = 1s * each(0..16)
+  (done, _, _) = simulate(
+    only: [],
+    () => tasks.all(
+      () => run(small_job("size S 9\nsize M 9")),
+      () => {
+        _ = tasks.sleep(change_after)
+        Panel.add_request(:change(SizeChange { size_name: "S", count: 7 }))
+        Panel.add_request(:change(SizeChange { size_name: "M", count: 0 }))
+      },
+      () => {
+        _ = tasks.sleep(6s)
+        Panel.push(:pause)
+        _ = tasks.sleep(4s)
+        Panel.push(:resume)
+      },
+    ),
+  )
+
+  expect done.ending == :filled and done.wheel.good == [7, 0] and done.wheel.loaded == 7
 }
