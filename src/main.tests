@@ -1166,11 +1166,21 @@ type Told {
   is_stopped: Bool = false,
   is_halted: Bool = false,
   is_over: Bool = false,
+  count: Int,             // of the job's one size
+  answers_owed: Int = 0,  // to size
   text: Text = "",
 }
 
 fn Told.begin_second(edit self) {
+  was_moving = @now is :moving
   @now = @timeline.get(@at) else :first
+
+  // A turn or a second of standing has just ended.
+  if not was_moving and @now is not :moving {
+    @text.add("carousel: size M is now {@count}\n".repeat(@answers_owed))
+    @answers_owed = 0
+  }
+
   @is_over = @at == @timeline.size
     or (@is_halted and @now is not :moving)
     or (@is_stopped and not @is_paused and @stop_points.has(@at))
@@ -1184,7 +1194,8 @@ fn Told.begin_second(edit self) {
   if not (@is_paused and @now is :first) { @at += 1 }
 }
 
-type Word = pause | resume | stop | halt
+// Here size sets the count that's there already, so it mustn't change the timeline.
+type Word = pause | resume | stop | halt | size
 
 fn Told.hear(edit self, word: Word) {
   match word {
@@ -1212,6 +1223,7 @@ fn Told.hear(edit self, word: Word) {
       @text.add("carousel: halting: the shirts on the wheel are lost\n")
       @is_halted = true
     }
+    :size => if not @is_halted { @answers_owed += 1 }
   }
 }
 
@@ -1229,7 +1241,7 @@ test "whenever the operator types, each notice is true and on time" (
     sim.set_max_delay(0ms)
     write_file("one.job", one_lap_job("size M 1\nlimit wet 9999\nlimit heat 9999"))
     process = start_command("run one.job --speed 1 --pause {cycle}:{pause} --jam {cycle}:1:{jam}")
-    var told = Told { timeline: timeline([4, 3, 6, 5, 2], cycle, pause, jam) }
+    var told = Told { timeline: timeline([4, 3, 6, 5, 2], cycle, pause, jam), count: 1 }
     type_words(process, edit told, words)
   })
 }
@@ -1249,6 +1261,7 @@ fn expect_wipe_on_time(words: [(Gap, Word)], pause: Gap, wipe: Gap, jam: Gap) {
     var told = Told {
       timeline: [Second.first] + timeline([4, 3, 3, 6, 2], 1, pause, jam, wipe),
       stop_points: [wipe_start, wipe_end],
+      count: 2,
     }
 
     type_words(process, edit told, words)
@@ -1272,6 +1285,65 @@ test "any two words are obeyed in any second of a wipe" with scenarios {
   expect_wipe_on_time(words, pause: 1, wipe: 3, jam: 0)
 }
 
+test "a wipe takes its full time, even if a change leaves nothing to load after it" with scenarios {
+  with_carousel(() => {
+    sim.set_max_delay(0ms)
+    write_file("a.job", batch_of_two_job("size S 2\nsize M 2"))
+    process = start_command("run a.job --speed 1")
+
+    // The wipe begins 31 s after the start.
+    seconds_wiped = each(0..10)
+    wait(31500ms + 1s * seconds_wiped)
+    process.type_text("size M 0\n")
+    expect process.wait_for_exit(1s * (9 - seconds_wiped) + 400ms) is none
+    expect process.wait_for_exit(200ms) == 0
+    expect process.stdout().contains("Order filled after 7 cycles and 1 wipe.")
+  })
+}
+
+// Each call from a customer comes after a gap, and the press may be paused while it's typed in.
+type Calls = List<(Gap, SizeName, Moments, Bool)> where it.size <= 8
+type SizeName = small | large
+
+test "whatever is typed, the report wants the last count that was confirmed" (
+  calls: Calls,
+  last_word: Word,
+) with scenarios {
+  with_carousel(() => {
+    sim.set_max_delay(0ms)
+    write_file("a.job", one_lap_job("size small 3\nsize large 5\nlimit wet 9999\nlimit heat 9999"))
+    process = start_command("run a.job --speed 1")
+    for (gap, size, count, is_paused) in calls {
+      if process.wait_for_exit(1s * Int(gap) + 1ms) is not none { break }
+      process.type_text(
+        "{if is_paused { "pause" } else { "resume" }}\nsize {size.name} {count / 2}\n"
+      )
+    }
+
+    if process.exit_code() is none { process.type_text("{last_word.name}\nresume\n") }
+    exit_code = process.wait_for_exit(10m)
+    var is_filled = true
+    for (name, in_job) in [("small", 3), ("large", 5)] {
+      confirmed = process.stderr().lines().filter_map(line => {
+        (try line.strip_prefix("carousel: size {name} is now ")).to_int()
+      })
+
+      row = process.stdout().lines().filter(line => line.starts_with(name))[0]
+      [wanted, good, _lost, short] =
+        row.words().filter_map(word => word.to_int()) else panic("a row has four numbers")
+      expect wanted == (confirmed.last() else in_job) and short == wanted - good and short >= 0
+      if short > 0 { is_filled = false }
+    }
+
+    if exit_code == 3 {
+      expect last_word is :halt
+    } else {
+      expect exit_code == if is_filled { 0 } else { 1 }
+      expect (is_filled or last_word is :stop) and process.stdout().contains("No shirts were lost.")
+    }
+  })
+}
+
 fn type_words(process: HostProcess, edit told: Told, words: [(Gap, Word)]) {
   told.begin_second()
   wait(500ms)
@@ -1280,7 +1352,7 @@ fn type_words(process: HostProcess, edit told: Told, words: [(Gap, Word)]) {
   for (gap, word) in words + [(Gap(7), Word.resume)] {
     pass_seconds(process, edit told, gap)
     if told.is_over { break }
-    process.type_text("{word.name}\n")
+    process.type_text(if word is :size { "size M {told.count}\n" } else { "{word.name}\n" })
     told.hear(word)
     wait(1ms)
     expect process.stderr() == told.text
