@@ -1,6 +1,6 @@
 // The controller, which fires the stations together and turns the wheel when all are clear.
 import tasks
-import ./job { Seconds }
+import ./job { Count, Seconds }
 import ./operator
 import ./panel { Panel }
 import ./press { Press }
@@ -52,6 +52,17 @@ spec fn was_silent(station: Size) -> Bool {
   Press.fire(station: station) returned :timed_out | :canceled | :malformed | :cut_short(_)
 }
 
+// Whether each size's count is the last that the operator was told, or else what it was at first.
+spec fn is_as_confirmed(at_first: [Count], wanted: [Count]) -> Bool {
+  at_first.size == wanted.size and every line in 0..wanted.size {
+    if operator.confirm_size(line: line) never called {
+      wanted[line] == at_first[line]
+    } else {
+      last operator.confirm_size(_, line, count) returned _ and wanted[line] == count
+    }
+  }
+}
+
 // Whether this really happened.
 spec fn is_reason(halt: Halt) -> Bool {
   match halt {
@@ -74,6 +85,9 @@ pub fn drive(edit wheel: Wheel) -> Ending uses Press, Panel, Display, Stderr, ta
   claim if result is :filled {
     every line in 0..wheel.good.size { wheel.good[line] == wheel.wanted[line] }
   }
+
+  // No count changes without the operator being told, or is said to when it hasn't.
+  claim is_as_confirmed((old wheel).wanted, wheel.wanted)
 
   // Each good shirt that never lost its cooling rode the laps that `plan` shows.
   claim every shirt in wheel.good_shirts {
@@ -144,6 +158,7 @@ fn run_cycles(edit wheel: Wheel) {
   proved require wheel.acted.is_empty()
 
   claim if succeeds { wheel.is_finished() }
+  claim is_as_confirmed((old wheel).wanted, wheel.wanted)
   claim if fails halt { is_reason(halt) }
   claim if wheel.is_stopping { (old wheel).is_stopping or was_stop_ordered() }
 
@@ -151,6 +166,7 @@ fn run_cycles(edit wheel: Wheel) {
     invariant is_press_answering() and wheel.acted.is_empty()
     invariant wheel.cycle == (old wheel).cycle + Press.turn.calls.size
     invariant wheel.is_stopping or not was_stop_ordered()
+    invariant is_as_confirmed((old wheel).wanted, wheel.wanted)
 
     change_sizes(edit wheel)
     obey_panel(edit wheel)
@@ -165,10 +181,37 @@ fn run_cycles(edit wheel: Wheel) {
 // Makes or refuses each change of a size's count that has come, and tells the operator which.
 // That's done after a turn or a second of standing, and not after a stroke, which may be the last.
 fn change_sizes(edit wheel: Wheel) {
-  while Panel.take_request(wheel.cycle) is some(request) { change_size(edit wheel, request) }
+  claim wheel.differs_only_in_wanted(old wheel)
+  claim is_as_confirmed((old wheel).wanted, wheel.wanted)
+
+  while Panel.take_request(wheel.cycle) is some(request) {
+    invariant is_as_confirmed((old wheel).wanted, wheel.wanted)
+
+    change_size(edit wheel, request)
+  }
 }
 
 fn change_size(edit wheel: Wheel, request: Request) {
+  // It touches no shirt, batch or stop, and doesn't move the press or take any of its time.
+  claim wheel.differs_only_in_wanted(old wheel)
+  claim never uses Press
+  claim never uses Panel
+
+  // It gets one answer, and only what was asked for is confirmed.
+  claim operator.confirm_size.calls.size + operator.refuse_size.calls.size == 1
+  claim is_as_confirmed((old wheel).wanted, wheel.wanted)
+  claim before operator.confirm_size(job, line, count) {
+    job == (old wheel).job
+      and line < job.order.size
+      and request is :change(change)
+      and (change.size_name == job.order[line].size_name and change.count == count)
+  }
+
+  // A size in the job is only refused a count that would give more than was ordered.
+  claim if request is :change(change) and wheel.job.line_of(change.size_name) is some(line) {
+    (operator.confirm_size called) == (change.count >= wheel.committed(line))
+  }
+
   :change(change) = request else return operator.refuse_size(:unreadable)
   line = wheel.job.line_of(change.size_name)
     else return operator.refuse_size(:no_such_size(change.size_name))
@@ -200,10 +243,13 @@ fn obey_panel(edit wheel: Wheel) {
   claim if (old wheel).is_work_done() { wheel.is_work_done() }
   claim wheel.wipes == (old wheel).wipes and if (old wheel).is_empty() { wheel.is_empty() }
   claim Press.stand.calls.size == operator.confirm_pause.calls.size
+  claim is_as_confirmed((old wheel).wanted, wheel.wanted)
   claim if wheel.is_stopping { (old wheel).is_stopping or was_stop_ordered() }
   claim if succeeds and ((old wheel).is_stopping or was_stop_ordered()) { wheel.is_stopping }
 
   loop {
+    invariant is_as_confirmed((old wheel).wanted, wheel.wanted)
+
     orders = Panel.orders(wheel.cycle, wheel.seconds_stood)
     if orders.is_halted { fail Halt.by_operator }
     if orders.is_stopped { wheel.stop() }
@@ -240,11 +286,13 @@ fn wipe_screens(edit wheel: Wheel, seconds: Seconds) {
 
   claim if fails halt { is_reason(halt) }
   claim wheel.cycle == (old wheel).cycle and wheel.acted == (old wheel).acted
+  claim is_as_confirmed((old wheel).wanted, wheel.wanted)
   claim if wheel.is_stopping { was_stop_ordered() }
   claim if succeeds and was_stop_ordered() { wheel.is_stopping }
 
   for wiped in 0..seconds {
     invariant wheel.is_empty()
+    invariant is_as_confirmed((old wheel).wanted, wheel.wanted)
     invariant Press.stand.calls.size == wiped + operator.confirm_pause.calls.size
 
     stand(edit wheel)
@@ -291,7 +339,7 @@ fn fire_stations(edit wheel: Wheel) {
   claim if succeeds { is_press_answering() }
   claim if fails halt { is_reason(halt) }
   claim wheel.job == (old wheel).job and wheel.cycle == (old wheel).cycle
-  claim wheel.is_stopping == (old wheel).is_stopping
+  claim wheel.is_stopping == (old wheel).is_stopping and wheel.wanted == (old wheel).wanted
 
   // What's recorded is what that station was told to do, and what it answered.
   claim before Wheel.record(_, station, action, fault) { is_answer(station, action, fault) }
@@ -355,6 +403,7 @@ fn turn_when_clear(edit wheel: Wheel) {
   claim before operator.confirm_pause() { is_press_answering() }
   claim before Panel.orders(cycle, _) { cycle == (old wheel).cycle and Press.turn.calls.size == 0 }
   claim if succeeds { is_press_answering() and wheel.acted.is_empty() }
+  claim is_as_confirmed((old wheel).wanted, wheel.wanted)
   claim if fails halt { is_reason(halt) }
   claim if succeeds and ((old wheel).is_stopping or was_stop_ordered()) { wheel.is_stopping }
   claim if wheel.is_stopping { (old wheel).is_stopping or was_stop_ordered() }
@@ -373,6 +422,7 @@ fn turn_when_clear(edit wheel: Wheel) {
   var jammed_seconds = 0
   loop {
     invariant is_press_answering() and wheel.is_work_done()
+    invariant is_as_confirmed((old wheel).wanted, wheel.wanted)
     invariant turn_if_clear.calls.size == jammed_seconds <= wheel.job.limits.jam
 
     obey_panel(edit wheel)
@@ -389,6 +439,7 @@ fn stand(edit wheel: Wheel) {
   // Each second that the press stands counts against the shirts, once.
   claim Press.stand.calls.size == 1 and succeeds == (Press.stand returned :stood)
   claim Wheel.stand.calls.size == if succeeds { 1 } else { 0 }
+  claim is_as_confirmed((old wheel).wanted, wheel.wanted)
 
   if Press.stand() is not :stood { fail Halt.wheel_failed }
   wheel.stand()

@@ -89,6 +89,12 @@ pub fn Job.new(
 
 // Returns the size's position in the order.
 pub fn Job.line_of(self, size_name: Str) -> Size? {
+  claim if result is some(line) {
+    line < @order.size and @order[line].size_name == size_name
+  } else {
+    every ordered in @order { ordered.size_name != size_name }
+  }
+
   @order.find_where(ordered => ordered.size_name == size_name)
 }
 

@@ -62,6 +62,10 @@ claim never uses Press.stand except [drive.stand]
 // A batch only starts afresh once the press has stood for a wipe.
 claim never uses Wheel.wipe except [drive.wipe_screens]
 
+// A count is only changed, or said to be, where the two are proved to go together.
+claim never uses Wheel.set_wanted except [drive.change_size]
+claim never uses operator.confirm_size except [drive.change_size]
+
 // Only the operator pushes buttons: by typing, by a signal, or by ceasing to watch.
 claim never uses Panel.push except [operator.push]
 

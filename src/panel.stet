@@ -88,11 +88,15 @@ fn Controls.is_pause_due(self) -> Bool {
 
 // Keeps a typed change of a size's count for the controller. After a halt, it's too late for one.
 fn Controls.add_request(edit self, take request: Request) {
+  claim @pushed == old @pushed and @is_pause_new == old @is_pause_new
+
   if not @pushed.is_halted { @typed.push_back(request) }
 }
 
 // Returns the next change that's due. Those that were typed came before this cycle's own.
 fn Controls.take_request(edit self, cycle: Int) -> Request? {
+  claim @pushed == old @pushed and @is_pause_new == old @is_pause_new
+
   if @typed.pop_front() is some(request) { return request }
   if @pushed.is_halted or (try @changes.first()).cycle > cycle { return none }
   :change((try @changes.pop_front()).change)

@@ -694,6 +694,10 @@ pub fn Wheel.committed(self, line: Size) -> Int {
   @good[line] + in_progress(@pallets, line)
 }
 
+pub spec fn Wheel.differs_only_in_wanted(self, earlier: Wheel) -> Bool {
+  identical(self, Wheel { ..earlier, wanted: @wanted })
+}
+
 // Sets how many of a size are wanted in all. Returns false if that's too few, since the shirts on
 // the wheel are finished whatever is wanted.
 pub fn Wheel.set_wanted(edit self, line: Size, count: Count) -> Bool {
@@ -705,7 +709,7 @@ pub fn Wheel.set_wanted(edit self, line: Size, count: Count) -> Bool {
   }
 
   // No shirt is touched, and nor is the batch or a stop.
-  claim identical(self, Wheel { ..old self, wanted: @wanted })
+  claim @differs_only_in_wanted(old self)
 
   if count < @committed(line) { return false }
   @wanted[line] = count
