@@ -63,6 +63,11 @@ spec fn is_as_confirmed(at_first: [Count], wanted: [Count]) -> Bool {
   }
 }
 
+// Whether the panel has run out of changes since the press last stood.
+spec fn are_changes_taken_since_stood() -> Bool {
+  after Press.stand() returned :stood { Panel.take_request returned none }
+}
+
 // Whether this really happened.
 spec fn is_reason(halt: Halt) -> Bool {
   match halt {
@@ -88,6 +93,13 @@ pub fn drive(edit wheel: Wheel) -> Ending uses Press, Panel, Display, Stderr, ta
 
   // No count changes without the operator being told, or is said to when it hasn't.
   claim is_as_confirmed((old wheel).wanted, wheel.wanted)
+
+  // The stations don't fire ahead of a change that has come.
+  claim before Press.fire(_, _, _) {
+    Panel.take_request returned none
+      and are_changes_taken_since_stood()
+      and after Press.turn() returned :turned { Panel.take_request returned none }
+  }
 
   // Each good shirt that never lost its cooling rode the laps that `plan` shows.
   claim every shirt in wheel.good_shirts {
@@ -172,6 +184,7 @@ fn run_cycles(edit wheel: Wheel) {
     obey_panel(edit wheel)
     if wheel.wipe_due() is some(seconds) { wipe_screens(edit wheel, seconds) }
     prove is_panel_fresh()  // Without this, the proof needs a long search.
+    prove are_changes_taken_since_stood()
     fire_stations(edit wheel)
     if wheel.is_finished() { return }
     turn_when_clear(edit wheel)
@@ -183,6 +196,7 @@ fn run_cycles(edit wheel: Wheel) {
 fn change_sizes(edit wheel: Wheel) {
   claim wheel.differs_only_in_wanted(old wheel)
   claim is_as_confirmed((old wheel).wanted, wheel.wanted)
+  claim Panel.take_request returned none
 
   while Panel.take_request(wheel.cycle) is some(request) {
     invariant is_as_confirmed((old wheel).wanted, wheel.wanted)
@@ -244,6 +258,7 @@ fn obey_panel(edit wheel: Wheel) {
   claim wheel.wipes == (old wheel).wipes and if (old wheel).is_empty() { wheel.is_empty() }
   claim Press.stand.calls.size == operator.confirm_pause.calls.size
   claim is_as_confirmed((old wheel).wanted, wheel.wanted)
+  claim are_changes_taken_since_stood()
   claim if wheel.is_stopping { (old wheel).is_stopping or was_stop_ordered() }
   claim if succeeds and ((old wheel).is_stopping or was_stop_ordered()) { wheel.is_stopping }
 
@@ -287,6 +302,7 @@ fn wipe_screens(edit wheel: Wheel, seconds: Seconds) {
   claim if fails halt { is_reason(halt) }
   claim wheel.cycle == (old wheel).cycle and wheel.acted == (old wheel).acted
   claim is_as_confirmed((old wheel).wanted, wheel.wanted)
+  claim are_changes_taken_since_stood()
   claim if wheel.is_stopping { was_stop_ordered() }
   claim if succeeds and was_stop_ordered() { wheel.is_stopping }
 
@@ -440,6 +456,7 @@ fn stand(edit wheel: Wheel) {
   claim Press.stand.calls.size == 1 and succeeds == (Press.stand returned :stood)
   claim Wheel.stand.calls.size == if succeeds { 1 } else { 0 }
   claim is_as_confirmed((old wheel).wanted, wheel.wanted)
+  claim are_changes_taken_since_stood()
 
   if Press.stand() is not :stood { fail Halt.wheel_failed }
   wheel.stand()
