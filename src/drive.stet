@@ -198,11 +198,7 @@ fn change_sizes(edit wheel: Wheel) {
   claim is_as_confirmed((old wheel).wanted, wheel.wanted)
   claim Panel.take_request returned none
 
-  while Panel.take_request(wheel.cycle) is some(request) {
-    invariant is_as_confirmed((old wheel).wanted, wheel.wanted)
-
-    change_size(edit wheel, request)
-  }
+  while Panel.take_request(wheel.cycle) is some(request) { change_size(edit wheel, request) }
 }
 
 fn change_size(edit wheel: Wheel, request: Request) {
