@@ -18,3 +18,11 @@ grep -Eq "^total +20000 +20000 +$listed +0$" out || { head -n 12 out; exit 1; }
 lost_uncounted=$(grep -Ec '^#.* [1-5] \(' out)
 wipes=$(((20000 + listed - lost_uncounted - 1) / 48))
 grep -q "cycles and $wipes wipes" out || { echo "expected $wipes wipes"; head -n 2 out; exit 1; }
+
+# An order for a billion is changed in each of 5,000 cycles, and each change is answered.
+sed 's/size M 5/size M 1000000000/' "$(dirname "$0")/../jobs/team-shirts.job" > changed.job
+changes=$(seq 5000 | sed 's/.*/--size &:M:&/')
+"$PROGRAM" run changed.job --speed 1000000 --size 1:S:5000 $changes < /dev/null > out 2> err
+
+grep -Eq '^total +10004 +10004 +0 +0$' out || { head -n 12 out; exit 1; }
+[ "$(grep -c 'size M is now' err)" = 5000 ] || { tail -n 3 err; exit 1; }

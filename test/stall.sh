@@ -59,3 +59,13 @@ kill -INT "$press"
 await_notice stopping
 kill -INT "$press"
 expect_halt_in_first_cycle
+
+# A size that's typed meanwhile is made once the output is read, before anything more is loaded.
+start_stalled
+printf 'size S 1\nsize M 0\nsize L 0\npause\n' >&3
+await_notice 'paused: the press is still'
+echo resume >&3
+await_notice resuming
+grep -Eq '^total +1 +1 +0 +0$' <&4 || { echo "the order wasn't cut to one shirt"; cat err; exit 1; }
+wait "$press"
+trap - EXIT
