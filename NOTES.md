@@ -36,7 +36,7 @@
 - A `--jam` begins when the press first tries to turn in that cycle. It may clear during a later pause, but time spent paused doesn't count toward the jam limit.
 - If a station or the wheel doesn't answer within a minute, the press halts. The command isn't sent again, since it may have been carried out.
 - Changes of a count are made and answered one by one, in the order that they came, at the start of each cycle and after each second of standing. At the start of a cycle, those that were typed before it come first, then its `--size`s, then any pause, and then any wipe.
-- A change that comes in the run's last stroke has no effect and no answer, even if it's a halt that makes it the last. Nor has one that comes after a halt. One that's typed while the press turns or stands is made, even if a halt comes next.
+- A change has no effect and no answer if it comes in a stroke that ends the run, even by a halt, or if it comes after a halt. One that's typed while the press turns or stands is made, even if a halt comes next.
 - A typed line that's over 4,096 bytes longer than the longest size's name only gets the hint.
 - A change lifts no pause and calls off no stop. During a stop it still decides whether the order counts as filled.
 - A change neither restarts a batch nor shortens a wipe. If it leaves nothing to load, no wipe begins.

@@ -53,8 +53,11 @@ Type one of these, and Enter. A station that is at work always ends its stroke f
 | `pause`, `resume` | Holds the press, and lets it go on. Time spent paused doesn't count toward a wipe. |
 | `stop` | A normal stop: loads nothing new, and finishes the shirts on the wheel, or a wipe that has begun. So do Ctrl-C, SIGTERM and SIGHUP. |
 | `halt` | Ends the run, and loses the shirts on the wheel. A wipe that it cuts short isn't counted. A second Ctrl-C halts too. |
+| `size NAME COUNT` | Sets how many of that size are wanted in all, from 0 to a billion. It lifts no pause, and the job file isn't rewritten. |
 
 Each `pause` is answered on standard error with "pausing: wait until the press is still". **Don't reach in until it says "paused: the press is still".** That comes when the stroke or the turn has ended, or within a second on the press's clock if it's already standing. Several pauses that are typed before then get one such line, and there's none if `resume`, a halt or the end of the run comes first. A `--pause` prints neither.
+
+Each `size` is answered on standard error with "size M is now 6", or with "size unchanged" and the reason. That comes, and the change takes effect, before the stations next fire, or within a second on the press's clock if it's standing. One that comes in the run's last stroke has no effect and no answer. **A count can't go below the shirts of that size that are good or still unspoiled on the wheel,** since you'd get more than you ordered. The refusal says how many those are, and the old count stands. The report and the exit code go by the new counts.
 
 A command can be late in two cases. If the program is suspended, it may load one more shirt before it hears a signal that was sent meanwhile. And while a notice can't be written, because standard error is full or the terminal is frozen, later commands wait, and two Ctrl-Cs among them count as one.
 
@@ -68,6 +71,7 @@ Cycles and stations count from 1. Seconds are on the press's clock, so at the de
 | `--fault-percent N`, `--seed N` | Gives each firing that chance of a fault. A seed always gives the same faults. |
 | `--jam CYCLE:STATION:SECONDS` | Keeps the station from clearing for that long. |
 | `--pause CYCLE:SECONDS`, `--stop CYCLE` | Pauses, or makes a normal stop, at the start of that cycle. |
+| `--size CYCLE:NAME:COUNT` | Does the same as `size` at the start of that cycle, before any pause. Several for one cycle go in the order given. |
 
 It exits with 0 if the order was filled, 1 if it stopped short, 2 for a bad job or option, and 3 if the press halted. If the report can't be written, the code may be 141 for a closed pipe, or 101, and is never 0.
 
@@ -80,17 +84,19 @@ The numbers are those of the rules in NOTES.md. The proofs are about the control
    - A standstill spoils just the shirts that pass the wet or the heat limit, and the wet ones that pass the warm limit under a heater while they need another color. A cooled one that passes the warm limit under a heater has all of its latest layer's cooling taken off its record, and nothing else. No other shirt's record changes, and no number or size does. So no good shirt got a color, or came off, without its full cooling since it last stood there too long. Time here is the seconds that the controller has told the press to stand.
 3. The panel keeps a stop for good, whatever is pushed next. Once the controller has seen it, it loads nothing and begins no wipe, and the other stations go on as before. Unless it halts, a run doesn't end with a shirt on the wheel.
 4. At the end, each shirt that was loaded is either good or in the list of losses, exactly once, in the size that it was loaded in. A loss has the cycle, the station and the cause, and is never changed. Printing the list is only tested.
-5. No size gets more than was ordered, and "Order filled" means exactly as many. Until a stop, a bare pallet at the loader gets a shirt while any size is short, unless the batch is full. If that holds up an empty wheel, a wipe is due. A run only ends short after a stop, a halt, a jam that outlasts its limit, a silent station or a failure of the wheel. That a run ends at all is only tested.
+5. No size gets more than was ordered, by its latest count, and "Order filled" means exactly as many. Until a stop, a bare pallet at the loader gets a shirt while any size is short, unless the batch is full. If that holds up an empty wheel, a wipe is due. A run only ends short after a stop, a halt, a jam that outlasts its limit, a silent station or a failure of the wheel. That a run ends at all is only tested.
 6. No route through the stations has fewer laps than the one that `plan` works out. In a run, each shirt that isn't spoiled and hasn't lost its cooling gets each step just where that route says, and each good one that never lost it rode exactly its laps. Once a shirt has lost its cooling, no route from there would finish it in fewer laps than it rides. A finished or spoiled shirt comes off at the unloader's next stroke.
 7. The panel keeps a halt for good, and a typed pause until `resume` is typed. No signal lifts one. The controller reads the panel again after each stroke, turn, second of standing and row of `--watch`, and fires or turns nothing if it says pause or halt. A command that comes just after that reading takes effect when the stroke or the turn has ended.
 8. The press is only said to be still while a typed pause holds it, and every stroke and turn has been answered as ended. From then on the panel says pause until `resume` is typed, and nothing is fired or turned without a new reading of it. That the notice comes, and comes on time, is only tested.
 9. No good shirt came off wet, and none of its layers stood wet for longer than the wet limit, by a clock for each layer that runs from its print to its drying.
 10. In a job with wet ink and a `wipe` line, each shirt that's printed on its wet ink joins the batch, even with a fault, and a batch never has more than SHIRTS. Only a wipe starts a new one. The wheel is empty throughout a wipe, which is only counted once the press has stood for its SECONDS, on top of any pauses. That a wipe which is due begins in that cycle is only tested.
+11. A change of a count alters nothing else in the record: no shirt, loss, batch or stop. It doesn't move the press, make it stand or lift a pause.
+12. Each size's count at the end is the last one that the controller confirmed, or else the job's. Each change that it takes from the panel gets one answer, and only the size and count that were asked for are confirmed. A count for a size in the job is refused just when it's below that size's good and unspoiled shirts. Before the stations fire, the controller has taken changes until the panel had no more, since the press last turned or stood. That the panel hands each one over, in order and when it's due, and that the answers and the report print those counts, are only tested.
 
 ## What's only tested
-- That the records match the garments, that a run ends, and that a spoiled shirt rides no more laps than it would have if it were good. The controller is run on generated jobs, against a second press that keeps its own record of each garment, and of when and how it was damaged. Each cycle's loading and wiping are compared with that record too. It's also run with lost and late commands, and with the operator racing the stations.
+- That the records match the garments, that a run ends, and that a spoiled shirt rides no more laps than it would have if it were good. The controller is run on generated jobs, against a second press that keeps its own record of each garment, and of when and how it was damaged. Each cycle's loading and wiping, and the counts after any changes, are compared with that record too. It's also run with lost and late commands, and with the operator racing the stations.
 - That typing and signals reach the panel. The whole command is run against a generated operator, and with its output stalled or closed. The compiler does check that a wait for standard output can't hold up the listening.
-- The printed text. The notices are compared each second with a timeline of the press's movements and wipes. The report is read back and compared with the controller's account.
+- The printed text. The notices are compared each second with a timeline of the press's movements and wipes. The report is read back and compared with the controller's account, and with the counts that were confirmed.
 - Reading the job and the options, the order in which sizes are loaded, and the simulated press.
 
 No rule rests on a check at run time. Some indexes and counters are checked there, and one that failed would end the program.
