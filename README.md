@@ -76,27 +76,34 @@ Cycles and stations count from 1. Seconds are on the press's clock, so at the de
 It exits with 0 if the order was filled, 1 if it stopped short, 2 for a bad job or option, and 3 if the press halted. If the report can't be written, the code may be 141 for a closed pipe, or 101, and is never 0.
 
 ## What's proved
-The numbers are those of the rules in NOTES.md. The proofs are about the controller, for any job, and any answers from the press and the panel. They take the press at its word: that a station which says "done" did the work, and that one which says "clear" is clear. They also assume that the unloader takes its shirt off even when it reports a fault.
+The numbers are those of the rules in NOTES.md. The proofs hold for any job. They're about the *controller*, which runs the press and keeps a record of each shirt, and the *panel*, which holds your commands until the controller reads them. Three gaps apply throughout:
 
-1. The wheel is only turned right after every station has confirmed that it's clear, with no firing or waiting in between. It's never turned again once a station has failed to answer.
-2. A shirt only counts as good if its record has each layer exactly once and in order, each but a wet one followed by its drying and cooling.
-   - In each cycle, a station with work is fired once, for the step that's next for its shirt. Its own answer is recorded, once, and anything but "done" spoils the shirt. The record of the wheel turns just when the press says that the real one has.
-   - A standstill spoils just the shirts that pass the wet or the heat limit, and the wet ones that pass the warm limit under a heater while they need another color. A cooled one that passes the warm limit under a heater has all of its latest layer's cooling taken off its record, and nothing else. No other shirt's record changes, and no number or size does. So no good shirt got a color, or came off, without its full cooling since it last stood there too long. Time here is the seconds that the controller has told the press to stand.
-3. The panel keeps a stop for good, whatever is pushed next. Once the controller has seen it, it loads nothing and begins no wipe, and the other stations go on as before. Unless it halts, a run doesn't end with a shirt on the wheel.
-4. At the end, each shirt that was loaded is either good or in the list of losses, exactly once, in the size that it was loaded in. A loss has the cycle, the station and the cause, and is never changed. Printing the list is only tested.
-5. No size gets more than was ordered, by its latest count, and "Order filled" means exactly as many. Until a stop, a bare pallet at the loader gets a shirt while any size is short, unless the batch is full. If that holds up an empty wheel, a wipe is due. A run only ends short after a stop, a halt, a jam that outlasts its limit, a silent station or a failure of the wheel. That a run ends at all is only tested.
-6. No route through the stations has fewer laps than the one that `plan` works out. In a run, each shirt that isn't spoiled and hasn't lost its cooling gets each step just where that route says, and each good one that never lost it rode exactly its laps. Once a shirt has lost its cooling, no route from there would finish it in fewer laps than it rides. A finished or spoiled shirt comes off at the unloader's next stroke.
-7. The panel keeps a halt for good, and a typed pause until `resume` is typed. No signal lifts one. The controller reads the panel again after each stroke, turn, second of standing and row of `--watch`, and fires or turns nothing if it says pause or halt. A command that comes just after that reading takes effect when the stroke or the turn has ended.
-8. The press is only said to be still while a typed pause holds it, and every stroke and turn has been answered as ended. From then on the panel says pause until `resume` is typed, and nothing is fired or turned without a new reading of it. That the notice comes, and comes on time, is only tested.
-9. No good shirt came off wet, and none of its layers stood wet for longer than the wet limit, by a clock for each layer that runs from its print to its drying.
-10. In a job with wet ink and a `wipe` line, each shirt that's printed on its wet ink joins the batch, even with a fault, and a batch never has more than SHIRTS. Only a wipe starts a new one. The wheel is empty throughout a wipe, which is only counted once the press has stood for its SECONDS, on top of any pauses. That a wipe which is due begins in that cycle is only tested.
-11. A change of a count alters nothing else in the record: no shirt, loss, batch or stop. It doesn't move the press, make it stand or lift a pause.
-12. Each size's count at the end is the last one that the controller confirmed, or else the job's. Each change that it takes from the panel gets one answer, and only the size and count that were asked for are confirmed. A count for a size in the job is refused just when it's below that size's good and unspoiled shirts. Before the stations fire, the controller has taken changes until the panel had no more, since the press last turned or stood. That the panel hands each one over, in order and when it's due, and that the answers and the report print those counts, are only tested.
+- **The press is taken at its word.** A station that says "done" did the work, and one that says "clear" is clear. The unloader takes its shirt off even when it reports a fault.
+- **Time only counts while the controller has the press stand,** for a pause, a jam or a wipe. Strokes and turns don't count, and nor does a wait for the reader of `--watch`, or time spent suspended.
+- **What you type and what you read are only tested.** The proofs begin once a command has reached the panel, and end before the report and the notices are put into words.
+
+The rules:
+
+1. The wheel only turns right after every station has confirmed that it's clear, with no firing or waiting in between. It never turns again once a station has failed to answer.
+2. A shirt only counts as good if it got each layer exactly once and in order, with the drying and cooling that the job asks for.
+   - In each cycle, a station with work fires once, for its shirt's next step. Any answer but "done" spoils that shirt. The record turns just when the wheel does.
+   - Standing spoils a shirt just when it passes the wet or the heat limit, or passes the warm limit under a heater while it's wet and needs another color.
+   - A cooled shirt that passes the warm limit under a heater loses its latest layer's cooling, and nothing else. It gets all of that again before its next color, or before it comes off as good.
+3. A stop can't be called off. Once the controller has seen it, nothing is loaded and no wipe begins, and the other stations go on as before. Only a run that halts can end with a shirt on the wheel.
+4. Each shirt that was loaded ends up either good or lost, exactly once, in the size that it was loaded in. A loss has its cycle, station and cause, and is never changed.
+5. No size gets more than its latest count, and a filled order has exactly as many. Until a stop, a bare pallet at the loader gets a shirt while any size needs one, unless the batch is full. A run only ends short after a stop, a halt, a jam that outlasts its limit, a silent station or a failure of the wheel. That a run ends at all is only tested.
+6. No route through the stations has fewer laps than the one that `plan` works out. A shirt follows that route unless it's spoiled or loses its cooling. One that loses its cooling rides no more laps than it needs from there. A finished or spoiled shirt comes off at the unloader's next stroke.
+7. A halt can't be called off, and only typing `resume` lifts a typed pause. The controller reads the panel after each stroke, turn, second of standing and row of `--watch`, and fires or turns nothing if it says pause or halt. A command that just misses that reading waits for the stroke or the turn to end.
+8. The press is only said to be still while a typed pause holds it, and every stroke and turn has ended. Nothing then moves until `resume` is typed. That the notice comes, and comes on time, is only tested.
+9. No good shirt came off wet, and none of its layers stood for longer than the wet limit between its print and its drying.
+10. In a job with wet ink and a `wipe` line, no more than SHIRTS shirts are printed on wet ink between wipes, counting those with a fault. The wheel is empty throughout a wipe, which only counts once it has had its SECONDS, on top of any pauses. A wipe is due whenever a full batch holds up an empty wheel, but that it then begins is only tested.
+11. Changing a count alters no shirt, loss, batch or stop. It doesn't move the press, make it stand or lift a pause.
+12. Each size's count at the end is the last one that the controller confirmed, or else the job's. A count for a size in the job is refused just when it's below that size's good and unspoiled shirts. That each change you ask for is made or refused, with your size and count, once, in order and on time, is only tested.
 
 ## What's only tested
 - That the records match the garments, that a run ends, and that a spoiled shirt rides no more laps than it would have if it were good. The controller is run on generated jobs, against a second press that keeps its own record of each garment, and of when and how it was damaged. Each cycle's loading and wiping, and the counts after any changes, are compared with that record too. It's also run with lost and late commands, and with the operator racing the stations.
 - That typing and signals reach the panel. The whole command is run against a generated operator, and with its output stalled or closed. The compiler does check that a wait for standard output can't hold up the listening.
-- The printed text. The notices are compared each second with a timeline of the press's movements and wipes. The report is read back and compared with the controller's account, and with the counts that were confirmed.
+- The printed text and the exit code. The notices are compared each second with a timeline of the press's movements and wipes. The report is read back and compared with the controller's account, and with the counts that were confirmed.
 - Reading the job and the options, the order in which sizes are loaded, and the simulated press.
 
 No rule rests on a check at run time. Some indexes and counters are checked there, and one that failed would end the program.
