@@ -144,6 +144,9 @@ fn operate(edit wheel: Wheel, signals: sockets.SignalQueue) -> Ending {
   // An ordinary print holds up every task until it's read, and the operator would go unheard.
   claim never uses Stdout except [io.write_stdout]
 
+  // So does any read through Stdin, if another program takes the input first.
+  claim never uses Stdin
+
   longest_name_bytes = wheel.job.order.map(ordered => ordered.size_name.size).max() else 0
   tasks.cancel_when(
     () => drive.drive(edit wheel),
