@@ -16,6 +16,7 @@
 10. Between wipes, no more than the job's number of shirts are printed on wet ink, and no wipe happens with a shirt on the wheel.
 11. A change of a size's count never spoils a shirt, or alters the size of one that's loaded.
 12. Each size's `wanted` in the report is the last count that the press confirmed, or else the job's.
+13. Nothing that happens on standard input freezes the press or keeps it from hearing a signal.
 
 ## Other rules
 - Cooling is counted in stops at a cooling station. Riding past other stations doesn't count.

@@ -1,7 +1,7 @@
 // These tests run the real main on a simulated machine.
 import sim
 import unix
-import server/scenarios { CommandResult, HostProcess, run_command, start_command, wait, write_file }
+import server/scenarios { CommandResult, HostProcess, wait, write_file }
 
 const team_shirts: [u8] = embed "../jobs/team-shirts.job"
 const wet_on_wet: [u8] = embed "../jobs/wet-on-wet.job"
@@ -11,6 +11,23 @@ fn with_carousel(scene: fn()) {
     write_file("team.job", team_shirts)
     scene()
   })
+}
+
+// The simulated machine only gives a command's input its own file flags if there's a terminal. So
+// each has one, which is its input unless something is piped in.
+fn start_command(arguments: Str, piped_input: [u8]? = none) -> HostProcess {
+  scenarios.start_command(
+    arguments,
+    piped_input: piped_input,
+    has_piped_output: true,
+    has_terminal: true,
+  )
+}
+
+fn run_command(arguments: Str, input: [u8] = []) -> CommandResult {
+  process = start_command(arguments, input)
+  exit_code = process.wait_for_exit(24h) else panic("the command never ended")
+  CommandResult { exit_code, stdout: process.stdout(), stderr: process.stderr() }
 }
 
 fn one_lap_job(rest: Str) -> Text {
@@ -310,6 +327,19 @@ test "other input gets a hint, and the next command still works" with scenarios 
     done = run_command("run team.job", input: "faster\n\n{"x".repeat(length)}\n stop \n")
     hint = "carousel: type one of pause, resume, stop, halt, size NAME COUNT\n"
     expect done.exit_code == 1 and done.stderr.count(hint) == 2
+  })
+}
+
+test "a command may come in pieces, after a byte-order mark, or with no line ending"
+    with scenarios {
+  with_carousel(() => {
+    process = start_long_order()
+    process.type_text(each("", "\u{feff}"))
+    process.type_text("st")
+    wait(1s)
+    process.type_text("op\n")
+    expect process.wait_for_exit(1m) == 1
+    expect run_command("run team.job", input: "stop").exit_code == 1
   })
 }
 
@@ -960,7 +990,7 @@ test "a size that's typed while the press stands is made, even if halt comes nex
 test "a stroke's row comes before the notice that the press is still" with scenarios {
   with_carousel(() => {
     sim.set_max_delay(0ms)
-    process = start_command("run team.job --speed 1 --watch", has_terminal: true)
+    process = scenarios.start_command("run team.job --speed 1 --watch", has_terminal: true)
     wait(1s)
     process.type_text("pause\r")
     wait(1m)

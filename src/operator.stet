@@ -4,12 +4,9 @@ import sockets
 import system
 import tasks
 import ./job { Count, Job }
+import ./keyboard { Input }
 import ./panel { Button, Panel }
 import ./size_change
-
-// A line may have this many bytes besides a size's name, which is all that a terminal lets through.
-// A longer one is skipped.
-const spare_line_bytes = 4096
 
 // Why a size's count can't be changed.
 pub type Refusal =
@@ -31,46 +28,48 @@ pub Refusal is Shown {
 // Runs until it's canceled.
 pub fn listen(signals: sockets.SignalQueue, longest_name_bytes: Size) {
   _ = tasks.all(
-    () => listen_to_input(longest_name_bytes + spare_line_bytes),
+    () => listen_to_input(Input.open(longest_name_bytes)),
     () => listen_to_signals(signals),
   )
 }
 
-fn listen_to_input(max_line_bytes: Size) {
+fn listen_to_input(take input: Input) {
   // Only the operator can say that it's safe to move again.
   claim before push(button) {
     if button is :resume {
-      last io.read_stdin_line(_) returned some(typed) and typed.trim().utf8_lossy() == "resume"
+      last Input.next(_) returned :line(command) and command == "resume"
     }
   }
 
   // Input from a file never waits, so the stations are given a turn after each line.
   while tasks.yield_now() {
-    line = io.read_stdin_line(max_line_bytes) catch e {
-      if e.reason is :too_large {
-        explain_commands()
-        continue
-      }
-
-      if not tasks.is_canceled() {
-        io.print_error("carousel: can't read any more commands: {e}")
-      }
-
-      none
-    }
-
-    command = (line else break).trim().utf8_lossy()
-    words = command.words().list()
-    if Button.from_name(command) is some(button) {
-      push(button)
-    } else if words is ["size", ..] {
-      Panel.add_request(size_change.parse_request(words[1..]))
-    } else if not command.is_empty() {
-      explain_commands()
+    match input.next() {
+      :line(command) => obey(command)
+      :long_line => explain_commands()
+      :part_of_line => {}
+      :nothing => input.wait()
+      :end(failure) => return end_input(failure)
     }
   }
+}
 
-  if Panel.is_held() and not tasks.is_canceled() {
+fn obey(command: Str) {
+  words = command.words().list()
+  if Button.from_name(command) is some(button) {
+    push(button)
+  } else if words is ["size", ..] {
+    Panel.add_request(size_change.parse_request(words[1..]))
+  } else if not command.is_empty() {
+    explain_commands()
+  }
+}
+
+fn end_input(failure: system.FsError?) {
+  if failure is some(reason) {
+    io.print_error("carousel: can't read any more commands: \"standard input\": {reason}")
+  }
+
+  if Panel.is_held() {
     io.print_error("carousel: the input has ended, so nobody can resume")
     push(:halt)
   }
