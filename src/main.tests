@@ -1106,6 +1106,28 @@ test "losing the watched output makes a normal stop" with scenarios {
   })
 }
 
+const report_follows = "carousel: the report couldn't be written, so here it is\n"
+
+test "a Ctrl-C that also ends the output's reader leaves the report on standard error"
+    with scenarios {
+  with_carousel(() => {
+    process = start_long_order()
+    process.close_output()
+    process.signal(:int)
+    expect process.wait_for_exit(1m) == 1
+    expect process.stderr().cut_text(report_follows).1 == """
+      Stopped after 7 cycles.
+
+      size   wanted  good  lost  short
+      M           9     3     0      6
+      total       9     3     0      6
+
+      No shirts were lost.
+
+      """
+  })
+}
+
 // The operator's part in a run. Each step is followed by a wait of some seconds.
 type Deed = pause | resume | stop | halt | terminate
 type Moments = u8 where it <= 20
