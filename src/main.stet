@@ -107,6 +107,10 @@ fn plan(job: Job) -> u8 {
 }
 
 fn run(job: Job, options: RunOptions) -> u8 {
+  // An ordinary print holds up every task until it's read, and the operator would go unheard. Nor
+  // does it say when it fails, and a closed pipe would end the program with no report.
+  claim never uses Stdout except [io.write_stdout]
+
   mishaps = Mishaps {
     faults: options.faults,
     jams: options.jams,
@@ -141,10 +145,7 @@ fn run(job: Job, options: RunOptions) -> u8 {
 fn operate(edit wheel: Wheel, signals: sockets.SignalQueue) -> Ending {
   proved require wheel.acted.is_empty()
 
-  // An ordinary print holds up every task until it's read, and the operator would go unheard.
-  claim never uses Stdout except [io.write_stdout]
-
-  // So does any read through Stdin, if another program takes the input first.
+  // A read through Stdin holds up every task, if another program takes the input first.
   claim never uses Stdin
 
   longest_name_bytes = wheel.job.order.map(ordered => ordered.size_name.size).max() else 0

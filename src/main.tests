@@ -1128,6 +1128,29 @@ test "a Ctrl-C that also ends the output's reader leaves the report on standard 
   })
 }
 
+test "whenever the output is lost, and however the run ends, there's one whole report" (
+  seconds_open: Moments,
+) with scenarios {
+  with_carousel(() => {
+    sim.set_max_delay(0ms)
+    write_file("a.job", one_lap_job("size M 2\nlimit jam 1"))
+    arguments = "run a.job --speed 4 {each("", "--fault 2:2", "--stop 2", "--jam 3:1:2")}"
+    undisturbed = run_command(arguments)
+    process = start_command(arguments)
+    if seconds_open > 0 { wait(1s * Int(seconds_open) + 1ms) }
+    if process.exit_code() is not none {
+      expect process.stdout() == undisturbed.stdout and process.stderr().is_empty()
+      return
+    }
+
+    process.close_output()
+    expect process.wait_for_exit(1m)
+      == if undisturbed.exit_code == 0 { 141 } else { undisturbed.exit_code }
+    expect process.stderr()
+      == "{report_follows}{undisturbed.stdout.trim_prefix("Each shirt needs 1 lap.\n")}"
+  })
+}
+
 // The operator's part in a run. Each step is followed by a wait of some seconds.
 type Deed = pause | resume | stop | halt | terminate
 type Moments = u8 where it <= 20
