@@ -17,6 +17,7 @@
 11. A change of a size's count never spoils a shirt, or alters the size of one that's loaded.
 12. Each size's `wanted` in the report is the last count that the press confirmed, or else the job's.
 13. Nothing that happens on standard input freezes the press or keeps it from hearing a signal.
+14. When a run ends, its whole report reaches standard output or standard error, if either can be written.
 
 ## Other rules
 - Cooling is counted in stops at a cooling station. Riding past other stations doesn't count.
@@ -26,7 +27,8 @@
 - A normal stop doesn't lift a pause. Someone may have a hand in the press, so it stays still until it's resumed.
 - Replacements have no limit. Blanks never run out, so an order that keeps failing runs until it's stopped.
 - A fault at the unloader loses the shirt and leaves a bare pallet, which is loaded as usual.
-- If the `--watch` output is closed or can't be written, the press makes a normal stop, since the report would be lost too.
+- If the `--watch` output is closed or can't be written, the press makes a normal stop. Without `--watch` it runs on, even if the output is lost from the start.
+- The report that goes to standard error begins with how the run ended. It leaves out "Each shirt needs…" and the rows of `--watch`, which come before the report.
 - Sizes are loaded in the order of the job file. A replacement, or a shirt of a size that's raised, goes on the next pallet that's loaded, ahead of later sizes, and may have to wait for the next batch.
 - A shirt counts toward a wipe once, when a station first prints on its wet ink, even with a fault. The loader leaves a pallet bare if, as the stations are about to fire, those counted and the unspoiled ones that have yet to count make a full batch.
 - A wipe begins when a full batch has counted, every pallet is bare and there's a shirt to load. It comes at the start of the cycle, after any pause, and the loader works in that same cycle. None begins after a stop.

@@ -75,7 +75,9 @@ Cycles and stations count from 1. Seconds are on the press's clock, so at the de
 | `--pause CYCLE:SECONDS`, `--stop CYCLE` | Pauses, or makes a normal stop, at the start of that cycle. |
 | `--size CYCLE:NAME:COUNT` | Does the same as `size` at the start of that cycle, before any pause. Several for one cycle go in the order given. |
 
-It exits with 0 if the order was filled, 1 if it stopped short, 2 for a bad job or option, and 3 if the press halted. If the report can't be written, the code may be 141 for a closed pipe, or 101, and is never 0.
+It exits with 0 if the order was filled, 1 if it stopped short, 2 for a bad job or option, and 3 if the press halted.
+
+If the report can't be written, as to a full disk or after Ctrl-C has ended `| tee log`, it says "the report couldn't be written, so here it is" on standard error, and prints the whole report there. A filled order then exits with 141 for a closed pipe, or else 101, so the code is never 0. A slow reader is waited for.
 
 ## What's proved
 The numbers are those of the rules in NOTES.md. The proofs hold for any job. They're about the *controller*, which runs the press and keeps a record of each shirt, and the *panel*, which holds your commands until the controller reads them. Three gaps apply throughout:

@@ -80,6 +80,8 @@ claim never uses operator.confirm_pause except [drive.obey_panel, Display]
 claim never uses Display except [drive.drive]
 
 const exit_bad_input: u8 = 2
+const exit_lost_output: u8 = 101
+const exit_closed_pipe: u8 = 141
 
 table exit_code(ending: Ending) -> u8 {
   :filled    => 0
@@ -132,13 +134,32 @@ fn run(job: Job, options: RunOptions) -> u8 {
       Panel = Controls.new(options.stop, options.pauses, options.sizes),
       Display = Watch { is_on: options.watch } {
     sockets.receive_signals([:int, :term, :hup], signals => {
-      Console.print(report.laps_line(job))
+      // If the output is lost, the order is still printed, and write_report sees to the report.
+      io.write_stdout("{report.laps_line(job)}\n") catch _ {}
       var wheel = Wheel.new(job)
       ending = operate(edit wheel, signals)
-      Console.print(report.summary(wheel, ending))
-      exit_code(ending)
+      write_report("{report.summary(wheel, ending)}\n", exit_code(ending))
     })
   }
+}
+
+// Returns the exit code, which is the run's own unless that would hide a failure to write.
+fn write_report(text: Str, run_code: u8) -> u8 {
+  // The whole report goes to standard error just when standard output hasn't taken it.
+  claim if io.write_stdout(text) returned _ {
+    Stderr.write never called and result == run_code
+  } else {
+    Stderr.write(text) called and result != 0
+  }
+
+  io.write_stdout(text) catch e {
+    io.print_error("carousel: the report couldn't be written, so here it is")
+    _ = Stderr.write(text)
+    if run_code != 0 { return run_code }
+    return if e.reason is :closed { exit_closed_pipe } else { exit_lost_output }
+  }
+
+  run_code
 }
 
 // Runs the press, and listens to the operator until that's over.

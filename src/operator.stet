@@ -86,7 +86,7 @@ fn listen_to_signals(signals: sockets.SignalQueue) {
   }
 }
 
-// Nobody would learn what became of any more shirts, so only those on the wheel are finished.
+// Nobody can watch any more shirts, so only those on the wheel are finished.
 pub fn stop_for_lost_output(error: io.Error) {
   claim before Panel.push(button) { button is :stop }
 

@@ -28,3 +28,16 @@ expect_text out 'Order filled after 51 cycles.'
 
 expect_exit 2 "$PROGRAM" plan missing.job
 expect_text err 'no such file or folder'
+
+# A report that can't be written comes on standard error.
+expect_exit 0 "$PROGRAM" run "$job" --speed 1000
+{ echo "carousel: the report couldn't be written, so here it is"; sed 1d out; } > rescued
+
+expect_exit 101 sh -c '"$0" run "$1" --speed 1000 < /dev/null > /dev/full' "$PROGRAM" "$job"
+cmp err rescued
+
+# The pipe's reader is gone before the program starts.
+mkfifo pipe
+exec 3<> pipe 4> pipe 3<&-
+expect_exit 141 sh -c '"$0" run "$1" --speed 1000 < /dev/null >&4' "$PROGRAM" "$job"
+cmp err rescued
