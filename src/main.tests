@@ -1073,6 +1073,22 @@ test "a pause in the last stroke, or one before a halt, isn't blamed on the inpu
   })
 }
 
+const input_ended =
+  "carousel: the input has ended, so typed commands aren't heard: Ctrl-C still stops the press\n"
+
+test "Ctrl-D at a terminal gets a warning at once, and Ctrl-C still stops the press"
+    with scenarios {
+  with_carousel(() => {
+    process = start_long_order()
+    process.close_input()
+    wait(1ms)
+    expect process.stderr() == input_ended
+    wait(5s)
+    process.signal(:int)
+    expect process.wait_for_exit(1m) == 1 and process.stderr().count(input_ended) == 1
+  })
+}
+
 test "watch shows each cycle" with scenarios {
   with_carousel(() => {
     write_file("small.job", one_lap_job("size M 2"))
