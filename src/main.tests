@@ -1089,6 +1089,43 @@ test "Ctrl-D at a terminal gets a warning at once, and Ctrl-C still stops the pr
   })
 }
 
+test "however the input ends, an operator who can't be heard is told so once" (words: Words)
+    with scenarios {
+  with_carousel(() => {
+    sim.set_max_delay(0ms)
+    write_file("long.job", one_lap_job("size M 20"))
+    typed = words.map(((_, word)) => word.name).filter(word => word is not "stop" | "halt")
+    input = typed.map(word => "{word}\n").join("")
+    is_terminal = each(true, false)
+    process = if is_terminal {
+      start_command("run long.job --speed 1")
+    } else {
+      start_command("run long.job --speed 1", input.bytes)
+    }
+
+    if is_terminal {
+      for (gap, _) in words { wait(1s * Int(gap)) }
+      process.type_text(input)
+      process.close_input()
+    }
+
+    wait(1ms)
+    at_once = process.stderr().lines().filter(line => line.contains("the input has ended"))
+    is_held = typed.last_where(word => word != "size") == "pause"
+    expect at_once
+      == if is_held {
+        ["carousel: the input has ended, so nobody can resume"]
+      } else if is_terminal {
+        [input_ended.trim_end()]
+      } else {
+        []
+      }
+
+    expect process.wait_for_exit(1h) == if is_held { 3 } else { 0 }
+    expect process.stderr().count("the input has ended") == at_once.size
+  })
+}
+
 test "watch shows each cycle" with scenarios {
   with_carousel(() => {
     write_file("small.job", one_lap_job("size M 2"))
