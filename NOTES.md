@@ -43,7 +43,7 @@
 - A typed line that's over 4,096 bytes longer than the longest size's name only gets the hint.
 - A change lifts no pause and calls off no stop. During a stop it still decides whether the order counts as filled.
 - A change neither restarts a batch nor shortens a wipe. If it leaves nothing to load, no wipe begins.
-- If the input ends during a typed pause, the press halts, since nobody can resume. Otherwise the end of the input changes nothing.
+- If the input ends during a typed pause, the press halts, since nobody can resume. Otherwise the run goes on, and only a terminal's end gets a notice. That includes a terminal that hangs up.
 - If the reader of `--watch` falls behind, the press waits for it, and still takes commands. A pause gets its "paused" then too, within a tenth of a real second. The press's clock doesn't run meanwhile, so a `size` is made and answered once the reader has caught up, before the stations next fire. That wait doesn't count toward any limit, and nor does time spent suspended, as by Ctrl-Z.
 - `resume` doesn't cut short a `--pause`. While one holds the press, `resume` says so in place of "resuming", and still lifts a typed pause. Two that are given for one cycle overlap.
 - A pause, a jam or a wipe runs at most 1,000 times as fast as real time, whatever the speed.

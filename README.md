@@ -57,6 +57,8 @@ Type one of these, and Enter. A station that is at work always ends its stroke f
 
 **Typed commands can't be relied on under a pager,** as in `--watch | less`. The pager and the press share the keys, so a typed `pause` may get only the hint, or no answer. The press runs on, and Ctrl-C and SIGTERM work as usual. Commands do work under `| tee log`.
 
+After Ctrl-D at a terminal, the press says once that "the input has ended, so typed commands aren't heard", and runs on. Ctrl-C still stops it. If any input ends during a typed pause, the press halts instead.
+
 Each `pause` is answered on standard error with "pausing: wait until the press is still". **Don't reach in until it says "paused: the press is still".** That comes when the stroke or the turn has ended, or within a second on the press's clock if it's already standing. Several pauses that are typed before then get one such line, and there's none if `resume`, a halt or the end of the run comes first. A `--pause` prints neither.
 
 Each `size` is answered on standard error with "size M is now 6", or with "size unchanged" and the reason. That comes, and the change takes effect, before the stations next fire, or within a second on the press's clock if it's standing. One that comes in the run's last stroke has no effect and no answer. **A count can't go below the shirts of that size that are good or still unspoiled on the wheel,** since you'd get more than you ordered. The refusal says how many those are, and the old count stands. The report and the exit code go by the new counts.

@@ -19,7 +19,7 @@ pub type Typed =
 pub type Input {
   // It has file flags of its own, so a read can't block if another program takes the input first.
   stream: net.ConnId?,
-  is_terminal: Bool,
+  pub readonly is_terminal: Bool,
   failure: system.FsError? = none,
   lines: streams.LineReader,
   unread: List<u8> = [],

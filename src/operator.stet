@@ -48,7 +48,7 @@ fn listen_to_input(take input: Input) {
       :long_line => explain_commands()
       :part_of_line => {}
       :nothing => input.wait()
-      :end(failure) => return end_input(failure)
+      :end(failure) => return end_input(failure, input.is_terminal)
     }
   }
 }
@@ -64,7 +64,7 @@ fn obey(command: Str) {
   }
 }
 
-fn end_input(failure: system.FsError?) {
+fn end_input(failure: system.FsError?, is_terminal: Bool) {
   if failure is some(reason) {
     io.print_error("carousel: can't read any more commands: \"standard input\": {reason}")
   }
@@ -72,6 +72,10 @@ fn end_input(failure: system.FsError?) {
   if Panel.is_held() {
     io.print_error("carousel: the input has ended, so nobody can resume")
     push(:halt)
+  } else if is_terminal {
+    io.print_error(
+      "carousel: the input has ended, so typed commands aren't heard: Ctrl-C still stops the press"
+    )
   }
 }
 

@@ -1,6 +1,6 @@
 #!/usr/bin/env python3
-# Runs the built program, $PROGRAM, with a real terminal or pipe for its input, which the simulated
-# machine can't share with another reader.
+# Runs the built program, $PROGRAM, with a real terminal or pipe for its input, for what the simulated
+# machine can't show, such as a second reader.
 import contextlib
 import os
 import pathlib
@@ -71,5 +71,17 @@ def test_shared_keys(keys, typing, stop_signal):
             expect_stop_at(stop_signal, process)
 
 
+def test_ctrl_d():
+    keys, typing = terminal()
+    with press(keys, "endless.job", "--speed", "10000", "--watch") as process:
+        os.write(typing, b"\x04")
+        await_that(lambda: "aren't heard" in err.read_text(), "Ctrl-D got no warning")
+        os.write(typing, b"pause\n\x04")
+        await_rows(20, "the press didn't run on after Ctrl-D")
+        assert err.read_text().count("\n") == 1, err.read_text()
+        expect_stop_at(signal.SIGINT, process)
+
+
 test_shared_keys(*pager_terminal(), signal.SIGINT)
 test_shared_keys(*os.pipe(), signal.SIGTERM)
+test_ctrl_d()
