@@ -932,6 +932,97 @@ test "any size that a job can name can be changed" with scenarios {
   })
 }
 
+test "four sizes that are waiting are all made before anything is loaded" with scenarios {
+  with_carousel(() => {
+    write_file("a.job", wet_on_wet)
+    done =
+      run_command("run a.job --speed 100000", input: "size XL 30\nsize L 60\nsize M 60\nsize S 0\n")
+    expect done.exit_code == 0 and done.stderr.contains("size S is now 0")
+    expect done.stdout == """
+      Each shirt needs 1 lap.
+      Order filled after 194 cycles and 3 wipes.
+
+      size   wanted  good  lost  short
+      S           0     0     0      0
+      M          60    60     0      0
+      L          60    60     0      0
+      XL         30    30     0      0
+      total     150   150     0      0
+
+      No shirts were lost.
+
+      """
+  })
+}
+
+test "a halt that's waiting behind three sizes loses no shirt" with scenarios {
+  with_carousel(() => {
+    write_file("a.job", wet_on_wet)
+    done = run_command("run a.job", input: "size XL 30\nsize L 60\nsize M 60\nhalt\n")
+    expect done.exit_code == 3 and done.stderr.contains("halting")
+    expect done.stdout == """
+      Each shirt needs 1 lap.
+      Halted by the operator after 1 cycle.
+
+      size   wanted  good  lost  short
+      S          24     0     0     24
+      M          60     0     0     60
+      L          60     0     0     60
+      XL         30     0     0     30
+      total     174     0     0    174
+
+      No shirts were lost.
+
+      """
+  })
+}
+
+const three_sizes = "size S 3\nsize M 5\nsize L 2"
+
+test "a stop that's waiting behind 300 sizes loads nothing" with scenarios {
+  with_carousel(() => {
+    write_file("a.job", red_job(three_sizes))
+    sizes = List.filled_by(300, at => "size M {at + 1}\n").join("")
+    done = run_command("run a.job --speed 100000", input: "{sizes}stop\n")
+    expect done.exit_code == 1 and done.stderr.contains("size M is now 300")
+    expect done.stdout == """
+      Each shirt needs 1 lap.
+      Stopped after 1 cycle.
+
+      size   wanted  good  lost  short
+      S           3     0     0      3
+      M         300     0     0    300
+      L           2     0     0      2
+      total     305     0     0    305
+
+      No shirts were lost.
+
+      """
+  })
+}
+
+test "the lines that are waiting come ahead of the cycle's --size" with scenarios {
+  with_carousel(() => {
+    write_file("a.job", red_job(three_sizes))
+    input = "size L 1\nhello\n\nsize XL 2\nsize M 9\nsize S 0\n"
+    done = run_command("run a.job --speed 100000 --size 1:M:1", input.bytes)
+    expect done.exit_code == 0 and done.stderr.contains("size M is now 9")
+    expect done.stdout == """
+      Each shirt needs 1 lap.
+      Order filled after 5 cycles.
+
+      size   wanted  good  lost  short
+      S           0     0     0      0
+      M           1     1     0      0
+      L           1     1     0      0
+      total       2     2     0      0
+
+      No shirts were lost.
+
+      """
+  })
+}
+
 test "a size that's typed in a stroke is made before the next, and before its --size"
     with scenarios {
   with_carousel(() => {
