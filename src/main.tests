@@ -1023,6 +1023,45 @@ test "the lines that are waiting come ahead of the cycle's --size" with scenario
   })
 }
 
+type Changes = List<(SizeName, Gap)> where it.size <= 6
+
+test "whatever is waiting as a cycle begins does just what that cycle's options would" (
+  changes: Changes,
+  is_stopped: Bool,
+) with scenarios {
+  with_carousel(() => {
+    sim.set_max_delay(0ms)
+    write_file("a.job", one_lap_job("size small 2\nsize large 4"))
+    (cycle, turn_before) = each((1, none), (2, some(4500ms)), (4, some(16500ms)))
+    run = "run a.job --speed 1"
+    last = "--size {cycle}:large:5"
+    var input = " \n".repeat(each(0, 993)), options = ""
+    for (size, count) in changes {
+      input.add("size {size.name} {count}\n")
+      options.add(" --size {cycle}:{size.name}:{count}")
+    }
+
+    if is_stopped {
+      input.add("stop\n")
+      options.add(" --stop {cycle}")
+    }
+
+    process = start_command("{run} {last}", if cycle == 1 { input.bytes } else { none })
+    if turn_before is some(time) {
+      wait(time)
+      process.signal(:stop)
+      process.type_text(input)
+      wait(1s)
+      process.signal(:cont)
+    }
+
+    expected = run_command("{run}{options} {last}")
+    expect process.wait_for_exit(1h) == expected.exit_code and process.stdout() == expected.stdout
+    expect process.stderr().lines().filter(line => not line.contains("stopping"))
+      == expected.stderr.lines()
+  })
+}
+
 test "a size that's typed in a stroke is made before the next, and before its --size"
     with scenarios {
   with_carousel(() => {
