@@ -18,6 +18,7 @@
 12. Each size's `wanted` in the report is the last count that the press confirmed, or else the job's.
 13. Nothing that happens on standard input freezes the press or keeps it from hearing a signal.
 14. When a run ends, its whole report reaches standard output or standard error, if either can be written.
+15. Within README.md's limit, no station fires ahead of a command that was already waiting.
 
 ## Other rules
 - Cooling is counted in stops at a cooling station. Riding past other stations doesn't count.
@@ -39,6 +40,7 @@
 - A `--jam` begins when the press first tries to turn in that cycle. It may clear during a later pause, but time spent paused doesn't count toward the jam limit.
 - If a station or the wheel doesn't answer within a minute, the press halts. The command isn't sent again, since it may have been carried out.
 - Changes of a count are made and answered one by one, in the order that they came, at the start of each cycle and after each second of standing. At the start of a cycle, those that were typed before it come first, then its `--size`s, then any pause, and then any wipe.
+- While 2,000 typed changes are waiting for their answers, later lines aren't heard until the controller takes them.
 - A change has no effect and no answer if it comes in a stroke that ends the run, even by a halt, or if it comes after a halt. One that's typed while the press turns or stands is made, even if a halt comes next.
 - A typed line that's over 4,096 bytes longer than the longest size's name only gets the hint.
 - A change lifts no pause and calls off no stop. During a stop it still decides whether the order counts as filled.

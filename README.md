@@ -63,7 +63,9 @@ Each `pause` is answered on standard error with "pausing: wait until the press i
 
 Each `size` is answered on standard error with "size M is now 6", or with "size unchanged" and the reason. That comes, and the change takes effect, before the stations next fire, or within a second on the press's clock if it's standing. One that comes in the run's last stroke has no effect and no answer. **A count can't go below the shirts of that size that are good or still unspoiled on the wheel,** since you'd get more than you ordered. The refusal says how many those are, and the old count stands. The report and the exit code go by the new counts.
 
-A command can be late in two cases. If the program is suspended, it may load one more shirt before it hears a signal that was sent meanwhile. And while a notice can't be written, because standard error is full or the terminal is frozen, later commands wait, and two Ctrl-Cs among them count as one.
+Every whole line that's waiting, in a file or a pipe or at a terminal, is heard before the stations next fire, and ahead of that cycle's `--size`s. **The limit is 2,000 lines at a time,** where a line counts once for each 4,096 bytes or part of them. Any more are heard as the press runs on, so endless input can't keep it standing.
+
+Within that limit, a command can be late in two cases. If the program is suspended, it may load one more shirt before it hears a signal that was sent meanwhile. And while a notice can't be written, because standard error is full or the terminal is frozen, later commands wait, and two Ctrl-Cs among them count as one.
 
 Cycles and stations count from 1. Seconds are on the press's clock, so at the default speed, a pause of one real second is about 100 of them.
 

@@ -1,6 +1,7 @@
 // The controller, which fires the stations together and turns the wheel when all are clear.
 import tasks
 import ./job { Count, Seconds }
+import ./keyboard { Keyboard }
 import ./operator
 import ./panel { Panel }
 import ./press { Press }
@@ -80,7 +81,7 @@ spec fn is_reason(halt: Halt) -> Bool {
 }
 
 // Runs the press until the wheel is finished or the press halts.
-pub fn drive(edit wheel: Wheel) -> Ending uses Press, Panel, Display, Stderr, tasks {
+pub fn drive(edit wheel: Wheel) -> Ending uses Press, Panel, Keyboard, Display, Stderr, tasks {
   proved require wheel.acted.is_empty()  // It starts at the beginning of a cycle.
 
   claim never uses Press.turn except [turn_if_clear]
@@ -198,6 +199,7 @@ fn change_sizes(edit wheel: Wheel) {
   claim is_as_confirmed((old wheel).wanted, wheel.wanted)
   claim Panel.take_request returned none
 
+  operator.hear_waiting()
   while Panel.take_request(wheel.cycle) is some(request) { change_size(edit wheel, request) }
 }
 

@@ -1,16 +1,25 @@
+import net
 import random
 import sim
 import tasks
 import ./fake_press { Damage, FakePress, Floor, Garment, Machine, Trouble }
 import ./job { Ink, Job, Limits, OrderLine, Station, Step, Wiping }
 import ./job_file
+import ./keyboard { Typed }
 import ./mishaps { Pause }
 import ./panel { Controls }
 import ./route
 import ./size_change { Scheduled, SizeChange }
 import ./watch { Watch }
 
-with Panel = Controls.new(), Display = Watch { is_on: false }
+with Panel = Controls.new(), Keyboard = Silent {}, Display = Watch { is_on: false }
+
+data Silent {}
+
+Silent is Keyboard {
+  fn next(self) -> Typed { :nothing }
+  fn open_stream(self) -> net.ConnId? { none }
+}
 
 data Run { ending: Ending, wheel: Wheel, machine: Machine }
 
@@ -126,6 +135,13 @@ test "a normal stop loads nothing new, even for a loss, and finishes the rest" {
   done = with Panel = Controls.new(4) { run(small_job("size M 9"), [((4, 1), :fault)]) }
   expect done.ending == :stopped and done.wheel.loaded == 3 and done.wheel.good == [2]
   expect done.machine.garments.is_empty()
+}
+
+test "the controller hears what's waiting by itself, past anything that isn't a command" {
+  Keyboard.next.answer_next(each(:line("hello"), :long_line, :part_of_line, :end(none, false)))
+  Keyboard.next.answer_next(:line("stop"))
+  done = run(small_job("size M 9"))
+  expect done.ending == :stopped and done.wheel.loaded == 0
 }
 
 test "a shirt that's spoiled while the wheel waits for a jam is replaced" {

@@ -3,6 +3,7 @@ import exec
 import net
 import streams
 import system
+import tasks
 
 // A line may have this many bytes besides a size's name, which is all that a terminal lets through.
 // A longer one is skipped.
@@ -13,17 +14,21 @@ pub type Typed =
   | line(Text)  // without the space around it
   | long_line
   | part_of_line
-  | nothing  // for now
-  | end(failure: system.FsError?)
+  | nothing                                           // for now, or any more
+  | end(failure: system.FsError?, is_terminal: Bool)  // which comes once
 
 pub type Input {
   // It has file flags of its own, so a read can't block if another program takes the input first.
   stream: net.ConnId?,
-  pub readonly is_terminal: Bool,
+  is_terminal: Bool,
   failure: system.FsError? = none,
   lines: streams.LineReader,
   unread: List<u8> = [],
+  is_end_told: Bool = false,
 }
+
+// The listener and the controller both read it, so each line goes to whichever asks first.
+pub shared port Keyboard = Input { next, open_stream }
 
 pub fn Input.open(longest_name_bytes: Size) -> Input {
   lines = streams.LineReader.new(longest_name_bytes + spare_line_bytes)
@@ -35,9 +40,9 @@ pub fn Input.open(longest_name_bytes: Size) -> Input {
 }
 
 // Returns what comes next, having read one more piece at most. It never waits.
-pub fn Input.next(edit self) -> Typed {
+fn Input.next(edit self) -> Typed {
   if @take_line() is some(typed) { return typed }
-  stream = @stream else return :end(@failure)
+  stream = @stream else return @end()
 
   // Even a read that finds nothing would suspend a job that's in the background.
   if Net.peek(stream) is :quiet { return :nothing }
@@ -53,7 +58,11 @@ pub fn Input.next(edit self) -> Typed {
 fn Input.close(edit self, failure: system.FsError?) -> Typed {
   @stream = none
   @failure = failure
-  @take_line() else :end(failure)
+  @take_line() else @end()
+}
+
+fn Input.end(edit self) -> Typed {
+  if replace(edit @is_end_told, true) { :nothing } else { :end(@failure, @is_terminal) }
 }
 
 // The last line needs no line ending, unless a failure may have cut it short.
@@ -64,7 +73,13 @@ fn Input.take_line(edit self) -> Typed? {
   :line(@lines.line().utf8_lossy().trim_prefix("\u{feff}").trim())
 }
 
+fn Input.open_stream(self) -> net.ConnId? { @stream }
+
 // Waits until there may be more to read, or the task is canceled.
-pub fn Input.wait(self) {
-  if @stream is some(stream) { _ = Net.wait_for_any([stream], []) }
+pub fn wait() {
+  if Keyboard.open_stream() is some(stream) {
+    _ = Net.wait_for_any([stream], [])
+  } else {
+    _ = tasks.sleep(forever)
+  }
 }

@@ -7,6 +7,7 @@ import tasks
 import ./drive { Display, Ending }
 import ./job { Job }
 import ./job_file
+import ./keyboard { Input, Keyboard }
 import ./mishaps { Cycle, Fault, Jam, Mishaps, Pause, Percent }
 import ./operator
 import ./panel { Controls, Panel }
@@ -70,7 +71,7 @@ claim never uses operator.confirm_size except [drive.change_size]
 claim never uses Panel.push except [operator.push]
 
 claim never uses operator.push except [
-  operator.listen_to_input,
+  operator.hear_next,
   operator.listen_to_signals,
   operator.stop_for_lost_output,
 ]
@@ -170,8 +171,7 @@ fn operate(edit wheel: Wheel, signals: sockets.SignalQueue) -> Ending {
   claim never uses Stdin
 
   longest_name_bytes = wheel.job.order.map(ordered => ordered.size_name.size).max() else 0
-  tasks.cancel_when(
-    () => drive.drive(edit wheel),
-    () => operator.listen(signals, longest_name_bytes),
-  )
+  with Keyboard = Input.open(longest_name_bytes) {
+    tasks.cancel_when(() => drive.drive(edit wheel), () => operator.listen(signals))
+  }
 }

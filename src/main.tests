@@ -911,7 +911,6 @@ test "a typed size that can't be made gets one line, and changes nothing" with s
       ("size M {"9".repeat(500)}", bad_count),
       ("size m 3", "the job has no size m"),
       ("size \u{1b}[31m 3", `the job has no size \x1b[31m`),
-      ("size S 0", "S can't go below the 1 already good or on the wheel"),
     )
 
     expect run_command("run team.job", input: "{line}\n") == CommandResult {
@@ -921,12 +920,24 @@ test "a typed size that can't be made gets one line, and changes nothing" with s
   })
 }
 
+test "a typed count that's below the shirts on the wheel changes nothing" with scenarios {
+  with_carousel(() => {
+    sim.set_max_delay(0ms)
+    process = start_command("run team.job")
+    wait(20ms)  // The first S is being loaded.
+    process.type_text("size S 0\n")
+    expect process.wait_for_exit(1m) == 0 and process.stdout() == run_command("run team.job").stdout
+    expect process.stderr()
+      == "carousel: size unchanged: S can't go below the 1 already good or on the wheel\n"
+  })
+}
+
 test "any size that a job can name can be changed" with scenarios {
   with_carousel(() => {
     name = each("kids:8", "größe", "pause", "X".repeat(5000))
     if name.size > 500 { sim.set_max_delay(0ms) }  // A delay for each byte would outlast the run.
     write_file("a.job", red_job("size S 2\nsize {name} 1"))
-    done = run_command("run a.job --size 1:{name}:2", input: " size\t{name}  3 \r\n")
+    done = run_command("run a.job --size 1:{name}:3", input: " size\t{name}  2 \r\n")
     expect done.stderr == "carousel: size {name} is now 2\ncarousel: size {name} is now 3\n"
     expect done.exit_code == 0 and done.stdout.contains("Order filled after 8 cycles.")
   })

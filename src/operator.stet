@@ -4,9 +4,13 @@ import sockets
 import system
 import tasks
 import ./job { Count, Job }
-import ./keyboard { Input }
+import ./keyboard { Keyboard }
 import ./panel { Button, Panel }
 import ./size_change
+
+// The press runs on after this many lines, so that endless input can't keep it standing.
+const max_waiting_lines = 2000
+const backlog_interval = 10ms  // between looks at whether the controller has taken that many sizes
 
 // Why a size's count can't be changed.
 pub type Refusal =
@@ -26,31 +30,49 @@ pub Refusal is Shown {
 }
 
 // Runs until it's canceled.
-pub fn listen(signals: sockets.SignalQueue, longest_name_bytes: Size) {
-  _ = tasks.all(
-    () => listen_to_input(Input.open(longest_name_bytes)),
-    () => listen_to_signals(signals),
-  )
+pub fn listen(signals: sockets.SignalQueue) {
+  _ = tasks.all(listen_to_input, () => listen_to_signals(signals))
 }
 
-fn listen_to_input(take input: Input) {
+fn listen_to_input() {
+  // Input from a file never waits, so the stations are given a turn after each line.
+  while tasks.yield_now() {
+    if Panel.request_count() >= max_waiting_lines {
+      _ = tasks.sleep(backlog_interval)  // Endless sizes would fill the memory.
+    } else if not hear_next() {
+      keyboard.wait()
+    }
+  }
+}
+
+// Hears the lines that are waiting now, which the listener may not have had a turn to.
+pub fn hear_waiting() {
+  claim last Keyboard.next() returned :nothing or Keyboard.next.calls.size == 2000
+  claim never uses tasks
+
+  for _ in 0..max_waiting_lines {
+    if not hear_next() { return }
+  }
+}
+
+// Returns false if there's nothing to hear.
+fn hear_next() -> Bool {
   // Only the operator can say that it's safe to move again.
   claim before push(button) {
     if button is :resume {
-      last Input.next(_) returned :line(command) and command == "resume"
+      last Keyboard.next() returned :line(command) and command == "resume"
     }
   }
 
-  // Input from a file never waits, so the stations are given a turn after each line.
-  while tasks.yield_now() {
-    match input.next() {
-      :line(command) => obey(command)
-      :long_line => explain_commands()
-      :part_of_line => {}
-      :nothing => input.wait()
-      :end(failure) => return end_input(failure, input.is_terminal)
-    }
+  match Keyboard.next() {
+    :line(command) => obey(command)
+    :long_line => explain_commands()
+    :part_of_line => {}
+    :nothing => return false
+    :end(failure, is_terminal) => end_input(failure, is_terminal)
   }
+
+  true
 }
 
 fn obey(command: Str) {

@@ -38,6 +38,7 @@ pub shared port Panel = Controls {
   take_new_pause,
   is_pause_due,
   add_request,
+  request_count,
   take_request,
   orders,
 }
@@ -92,6 +93,8 @@ fn Controls.add_request(edit self, take request: Request) {
 
   if not @pushed.is_halted { @typed.push_back(request) }
 }
+
+fn Controls.request_count(self) -> Size { @typed.size }
 
 // Returns the next change that's due. Those that were typed came before this cycle's own.
 fn Controls.take_request(edit self, cycle: Int) -> Request? {

@@ -4,6 +4,7 @@
 import contextlib
 import os
 import pathlib
+import pty
 import signal
 import subprocess
 import time
@@ -82,6 +83,54 @@ def test_ctrl_d():
         expect_stop_at(signal.SIGINT, process)
 
 
+# As many lines as README.md allows are waiting at the start, and the last is a halt.
+def test_waiting_lines(keys):
+    with press(keys, "endless.job") as process:
+        assert process.wait(30) == 3 and "No shirts were lost." in out.read_text(), out.read_text()
+        assert err.read_text().count("size M is now") == 400, err.read_text()[-500:]
+
+
+def waiting_in(keys, typing):
+    os.write(typing, b"size M 9\n" * 400 + b"\n" * 1599 + b"halt\n")
+    return keys
+
+
+def file():
+    return os.open("lines", os.O_RDONLY | os.O_CREAT), os.open("lines", os.O_WRONLY)
+
+
+def test_endless_input(*command):
+    with running(command, stdout=subprocess.PIPE) as source:
+        with press(source.stdout, "endless.job", "--speed", "1000", "--watch") as process:
+            await_rows(10, f"the press didn't run with its input from {command}")
+            expect_stop_at(signal.SIGTERM, process)
+
+
+def test_half_a_line(keys, typing):
+    os.write(typing, b"halt")
+    with press(keys, "endless.job", "--speed", "1000", "--watch") as process:
+        await_rows(10, "half a line kept the press from running")
+        expect_stop_at(signal.SIGINT, process)
+
+
+# A job in the background would be suspended if it so much as tried to read its terminal.
+def test_background():
+    child, _screen = pty.fork()
+    if child == 0:
+        job = JOBS / "team-shirts.job"
+        os.execvp("bash", ["bash", "-mc", '"$0" run "$1" --speed 1000 > out & wait $!', PROGRAM, job])
+    assert os.waitpid(child, 0)[1] == 0 and "Order filled" in out.read_text()
+
+
 test_shared_keys(*pager_terminal(), signal.SIGINT)
 test_shared_keys(*os.pipe(), signal.SIGTERM)
 test_ctrl_d()
+test_waiting_lines(waiting_in(*file()))
+test_waiting_lines(waiting_in(*os.pipe()))
+test_waiting_lines(waiting_in(*terminal()))
+test_endless_input("yes")
+test_endless_input("yes", "size M 1000000000")
+test_endless_input("cat", "/dev/zero")
+test_half_a_line(*os.pipe())
+test_half_a_line(*terminal())
+test_background()
