@@ -69,6 +69,16 @@ spec fn are_changes_taken_since_stood() -> Bool {
   after Press.stand() returned :stood { Panel.take_request returned none }
 }
 
+// Whether the waiting lines have been heard since the press last stood, and their changes taken.
+spec fn is_input_heard_since_stood() -> Bool {
+  after Press.stand() returned :stood { operator.hear_waiting called }
+    and after operator.hear_waiting() returned _ { Panel.take_request returned none }
+}
+
+spec fn is_panel_read_since_heard() -> Bool {
+  after operator.hear_waiting() returned _ { Panel.orders called }
+}
+
 // Whether this really happened.
 spec fn is_reason(halt: Halt) -> Bool {
   match halt {
@@ -100,6 +110,14 @@ pub fn drive(edit wheel: Wheel) -> Ending uses Press, Panel, Keyboard, Display, 
     Panel.take_request returned none
       and are_changes_taken_since_stood()
       and after Press.turn() returned :turned { Panel.take_request returned none }
+  }
+
+  // Nor ahead of a line that's waiting to be read.
+  claim before Press.fire(_, _, _) {
+    operator.hear_waiting called
+      and is_input_heard_since_stood()
+      and after Press.turn() returned :turned { operator.hear_waiting called }
+      and is_panel_read_since_heard()
   }
 
   // Each good shirt that never lost its cooling rode the laps that `plan` shows.
@@ -186,6 +204,8 @@ fn run_cycles(edit wheel: Wheel) {
     if wheel.wipe_due() is some(seconds) { wipe_screens(edit wheel, seconds) }
     prove is_panel_fresh()  // Without this, the proof needs a long search.
     prove are_changes_taken_since_stood()
+    prove is_input_heard_since_stood()
+    prove is_panel_read_since_heard()
     fire_stations(edit wheel)
     if wheel.is_finished() { return }
     turn_when_clear(edit wheel)
@@ -198,6 +218,7 @@ fn change_sizes(edit wheel: Wheel) {
   claim wheel.differs_only_in_wanted(old wheel)
   claim is_as_confirmed((old wheel).wanted, wheel.wanted)
   claim Panel.take_request returned none
+  claim before Panel.take_request(_) { operator.hear_waiting called }
 
   operator.hear_waiting()
   while Panel.take_request(wheel.cycle) is some(request) { change_size(edit wheel, request) }
@@ -256,7 +277,8 @@ fn obey_panel(edit wheel: Wheel) {
   claim wheel.wipes == (old wheel).wipes and if (old wheel).is_empty() { wheel.is_empty() }
   claim Press.stand.calls.size == operator.confirm_pause.calls.size
   claim is_as_confirmed((old wheel).wanted, wheel.wanted)
-  claim are_changes_taken_since_stood()
+  claim are_changes_taken_since_stood() and is_input_heard_since_stood()
+  claim if succeeds { is_panel_read_since_heard() }
   claim if wheel.is_stopping { (old wheel).is_stopping or was_stop_ordered() }
   claim if succeeds and ((old wheel).is_stopping or was_stop_ordered()) { wheel.is_stopping }
 
@@ -300,7 +322,8 @@ fn wipe_screens(edit wheel: Wheel, seconds: Seconds) {
   claim if fails halt { is_reason(halt) }
   claim wheel.cycle == (old wheel).cycle and wheel.acted == (old wheel).acted
   claim is_as_confirmed((old wheel).wanted, wheel.wanted)
-  claim are_changes_taken_since_stood()
+  claim are_changes_taken_since_stood() and is_input_heard_since_stood()
+  claim if succeeds { is_panel_read_since_heard() }
   claim if wheel.is_stopping { was_stop_ordered() }
   claim if succeeds and was_stop_ordered() { wheel.is_stopping }
 
@@ -454,7 +477,7 @@ fn stand(edit wheel: Wheel) {
   claim Press.stand.calls.size == 1 and succeeds == (Press.stand returned :stood)
   claim Wheel.stand.calls.size == if succeeds { 1 } else { 0 }
   claim is_as_confirmed((old wheel).wanted, wheel.wanted)
-  claim are_changes_taken_since_stood()
+  claim are_changes_taken_since_stood() and is_input_heard_since_stood()
 
   if Press.stand() is not :stood { fail Halt.wheel_failed }
   wheel.stand()
