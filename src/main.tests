@@ -920,6 +920,39 @@ test "a typed size that can't be made gets one line, and changes nothing" with s
   })
 }
 
+const signed_count = "the count is the number wanted in all, so it can't have a sign"
+
+test "a count with a sign doesn't cut the order" with scenarios {
+  with_carousel(() => {
+    write_file("a.job", red_job(three_sizes))
+    expect run_command("run a.job", input: "size M +2\nsize L -0\n") == CommandResult {
+      stdout: """
+        Each shirt needs 1 lap.
+        Order filled after 13 cycles.
+
+        size   wanted  good  lost  short
+        S           3     3     0      0
+        M           5     5     0      0
+        L           2     2     0      0
+        total      10    10     0      0
+
+        No shirts were lost.
+
+        """,
+      stderr: "carousel: size unchanged: {signed_count}\n".repeat(2),
+    }
+  })
+}
+
+test "a --size with a sign is refused, though a job file may have one" with scenarios {
+  with_carousel(() => {
+    write_file("a.job", red_job("size S 3\nsize M +5\nsize L 2"))
+    done = run_command("run a.job --size 2:M:{each("+2", "-0")}")
+    expect done.exit_code == 2 and done.stdout.is_empty()
+    expect run_command("run a.job").stdout.contains("M           5     5")
+  })
+}
+
 test "a typed count that's below the shirts on the wheel changes nothing" with scenarios {
   with_carousel(() => {
     sim.set_max_delay(0ms)
