@@ -53,7 +53,7 @@ Type one of these, and Enter. A station that is at work always ends its stroke f
 | `pause`, `resume` | Holds the press, and lets it go on. Time spent paused doesn't count toward a wipe. |
 | `stop` | A normal stop: loads nothing new, and finishes the shirts on the wheel, or a wipe that has begun. So do Ctrl-C, SIGTERM and SIGHUP. |
 | `halt` | Ends the run, and loses the shirts on the wheel. A wipe that it cuts short isn't counted. A second Ctrl-C halts too. |
-| `size NAME COUNT` | Sets how many of that size are wanted in all, from 0 to a billion. It lifts no pause, and the job file isn't rewritten. |
+| `size NAME COUNT` | Sets how many of that size are wanted in all, from 0 to a billion. A count with a sign, such as `+2`, is refused. It lifts no pause, and the job file isn't rewritten. |
 
 **Typed commands can't be relied on under a pager,** as in `--watch | less`. The pager and the press share the keys, so a typed `pause` may get only the hint, or no answer. The press runs on, and Ctrl-C and SIGTERM work as usual. Commands do work under `| tee log`.
 

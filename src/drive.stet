@@ -245,6 +245,7 @@ fn change_size(edit wheel: Wheel, request: Request) {
     (operator.confirm_size called) == (change.count >= wheel.committed(line))
   }
 
+  if request is :signed { return operator.refuse_size(:signed) }
   :change(change) = request else return operator.refuse_size(:unreadable)
   line = wheel.job.line_of(change.size_name)
     else return operator.refuse_size(:no_such_size(change.size_name))

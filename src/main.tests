@@ -906,7 +906,9 @@ test "a typed size that can't be made gets one line, and changes nothing" with s
       ("size", bad_count),
       ("size M", bad_count),
       ("size M 3 4", bad_count),
-      ("size M -1", bad_count),
+      ("size M -1", signed_count),
+      ("size M + 2", signed_count),
+      ("size M +{"9".repeat(500)}", signed_count),
       ("size M 1000000001", bad_count),
       ("size M {"9".repeat(500)}", bad_count),
       ("size m 3", "the job has no size m"),

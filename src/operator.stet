@@ -15,6 +15,7 @@ const backlog_interval = 10ms  // between looks at whether the controller has ta
 // Why a size's count can't be changed.
 pub type Refusal =
   | unreadable
+  | signed
   | no_such_size(size_name: Text)
   | too_few(size_name: Text, committed: Int)
 
@@ -22,6 +23,7 @@ pub Refusal is Shown {
   fn text(self) -> Text {
     match self {
       :unreadable => "expected `size NAME COUNT`, with a count from 0 to 1,000,000,000"
+      :signed => "the count is the number wanted in all, so it can't have a sign"
       :no_such_size(size_name) => "the job has no size {size_name}"
       :too_few(size_name, committed) =>
         "{size_name} can't go below the {committed} already good or on the wheel"

@@ -7,16 +7,20 @@ pub data SizeChange { size_name: Text, count: Count }
 // One that's given on the command line, for the start of a cycle.
 pub data Scheduled { cycle: Cycle, change: SizeChange }
 
-pub type Request = change(SizeChange) | unreadable
+pub type Request = change(SizeChange) | signed | unreadable
 
 // Reads the words that were typed after `size`.
 pub fn parse_request(words: [Str]) -> Request {
+  if words is [_, typed, ..] and (typed.starts_with("+") or typed.starts_with("-")) {
+    return :signed
+  }
+
   [size_name, count] = words else return :unreadable
   :change(parse_change(size_name, count) else return :unreadable)
 }
 
 fn parse_change(size_name: Str, count: Str) -> SizeChange? {
-  SizeChange { size_name, count: try Count.of(try count.to_int()) }
+  SizeChange { size_name, count: try Count.of(try count.parse_digits(10)) }
 }
 
 pub Scheduled is Shown {
@@ -24,7 +28,7 @@ pub Scheduled is Shown {
 }
 
 pub Scheduled is FromText {
-  misfit = "has to be CYCLE:NAME:COUNT, with the cycle from 1 and a count from 0 to 1,000,000,000"
+  misfit = "has to be CYCLE:NAME:COUNT, with the cycle from 1 and a count from 0 to 1,000,000,000 that has no sign"
 
   // A size's name may have colons in it.
   fn read(text: Str) -> Scheduled? {
