@@ -1,7 +1,7 @@
 # Notes
 
 ## Open questions
-- What should a count do that's below the shirts of that size which are already good, or unspoiled on the wheel? Setting it would give more than was ordered (rule 5), since those shirts are finished as usual. For now it's refused with "size unchanged" and the lowest count that would do, and the old count stands. The press could set that lowest count by itself instead.
+None.
 
 ## Rules that must always hold
 1. The wheel never turns until every station has confirmed that it's clear.

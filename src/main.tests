@@ -761,6 +761,27 @@ test "a count below the shirts that are good or on the wheel is refused, and the
   })
 }
 
+test "a count that's refused doesn't hold up the cycle's next change" with scenarios {
+  with_carousel(() => {
+    write_file("a.job", red_job(three_sizes))
+    done = run_command("run a.job --speed 100000 --size 3:S:1 --size 3:M:1")
+    expect done.exit_code == 0 and done.stderr.contains("size unchanged")
+    expect done.stdout == """
+      Each shirt needs 1 lap.
+      Order filled after 9 cycles.
+
+      size   wanted  good  lost  short
+      S           3     3     0      0
+      M           1     1     0      0
+      L           2     2     0      0
+      total       6     6     0      0
+
+      No shirts were lost.
+
+      """
+  })
+}
+
 test "a change that leaves nothing to load begins no wipe" with scenarios {
   with_carousel(() => {
     write_file("a.job", batch_of_two_job("size S 2\nsize M 2"))
