@@ -44,8 +44,9 @@ fn Input.next(edit self) -> Typed {
   if @take_line() is some(typed) { return typed }
   stream = @stream else return @end()
 
-  // Even a read that finds nothing would suspend a job that's in the background.
-  if Net.peek(stream) is :quiet { return :nothing }
+  // Even a read that finds nothing would suspend a job that's in the background. Other input isn't
+  // asked first, since a named pipe that has already ended looks quiet.
+  if @is_terminal and Net.peek(stream) is :quiet { return :nothing }
   match Net.read_some(stream, edit @unread, piece_bytes) {
     :ok(0) => :nothing
     :ok(_) => @take_line() else :part_of_line

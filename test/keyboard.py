@@ -113,6 +113,16 @@ def test_half_a_line(keys, typing):
         expect_stop_at(signal.SIGINT, process)
 
 
+# The system never announces this pipe's end, since its writer left before the press opened it.
+def test_named_pipe_that_has_ended():
+    os.mkfifo("fifo")
+    keys = os.open("fifo", os.O_RDONLY | os.O_NONBLOCK)
+    pathlib.Path("fifo").write_text("pause\n")
+    os.set_blocking(keys, True)
+    with press(keys, "endless.job") as process:
+        assert process.wait(30) == 3 and "nobody can resume" in err.read_text(), err.read_text()
+
+
 # A job in the background would be suspended if it so much as tried to read its terminal.
 def test_background():
     child, _screen = pty.fork()
@@ -133,4 +143,5 @@ test_endless_input("yes", "size M 1000000000")
 test_endless_input("cat", "/dev/zero")
 test_half_a_line(*os.pipe())
 test_half_a_line(*terminal())
+test_named_pipe_that_has_ended()
 test_background()
