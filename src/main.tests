@@ -1090,6 +1090,19 @@ test "the lines that are waiting come ahead of the cycle's --size" with scenario
   })
 }
 
+test "lines beyond the limit let the press run, and are each heard once, in order" with scenarios {
+  with_carousel(() => {
+    sim.set_max_delay(0ms)
+    input = List.filled_by(7000, at => "size M {at}\n").join("")
+    done = run_command("run team.job", input: "{input}stop\n")
+    expect done.exit_code == 1
+    expect done.stderr.lines()
+        .filter_map(line => line.strip_prefix("carousel: size M is now ")?.to_int())
+      == List.filled_by(7000, at => Int(at))
+    expect not done.stdout.contains("Stopped after 1 cycle.")
+  })
+}
+
 type Changes = List<(SizeName, Gap)> where it.size <= 6
 
 test "whatever is waiting as a cycle begins does just what that cycle's options would" (
