@@ -55,7 +55,7 @@ Type one of these, and Enter. A station that is at work always ends its stroke f
 | `halt` | Ends the run, and loses the shirts on the wheel. A wipe that it cuts short isn't counted. A second Ctrl-C halts too. |
 | `size NAME COUNT` | Sets how many of that size are wanted in all, from 0 to a billion. A count with a sign, such as `+2`, is refused. It lifts no pause, and the job file isn't rewritten. |
 
-**Typed commands can't be relied on under a pager,** as in `--watch | less`. The pager and the press share the keys, so a typed `pause` may get only the hint, or no answer. The press runs on, and Ctrl-C and SIGTERM work as usual. Commands do work under `| tee log`.
+**Typed commands can't be relied on under a pager,** as in `--watch | less`. The pager and the press share the keys, so a typed `pause` may get only the hint, or no answer. The press runs on, and Ctrl-C and SIGTERM work as usual. That needs a terminal which your account may open, so after `su`, add `< /dev/null`. Commands do work under `| tee log`.
 
 After Ctrl-D at a terminal, the press says once that "the input has ended, so typed commands aren't heard", and runs on. Ctrl-C still stops it. If any input ends during a typed pause, the press halts instead.
 
@@ -88,7 +88,7 @@ The numbers are those of the rules in NOTES.md. The proofs hold for any job. The
 
 - **The press is taken at its word.** A station that says "done" did the work, and one that says "clear" is clear. The unloader takes its shirt off even when it reports a fault.
 - **Time only counts while the controller has the press stand,** for a pause, a jam or a wipe. Strokes and turns don't count, and nor does a wait for the reader of `--watch`, or time spent suspended.
-- **What you type and what you read are only tested.** The proofs begin once a command has reached the panel, and end before the report and the notices are put into words.
+- **What you type and what you read are only tested.** The proofs begin once a command has reached the panel, and end before the report and the notices are put into words. Rules 14 and 15 go a little further, and say how far.
 
 The rules:
 
@@ -107,10 +107,13 @@ The rules:
 10. In a job with wet ink and a `wipe` line, no more than SHIRTS shirts are printed on wet ink between wipes, counting those with a fault. The wheel is empty throughout a wipe, which only counts once it has had its SECONDS, on top of any pauses. A wipe is due whenever a full batch holds up an empty wheel, but that it then begins is only tested.
 11. Changing a count alters no shirt, loss, batch or stop. It doesn't move the press, make it stand or lift a pause.
 12. Each size's count at the end is the last one that the controller confirmed, or else the job's. A count for a size in the job is refused just when it's below that size's good and unspoiled shirts. That each change you ask for is made or refused, with your size and count, once, in order and on time, is only tested.
+13. That standard input can't freeze the press is only tested. The compiler does check that a run never uses the kind of read that can block.
+14. The report's text is written to standard error just when standard output doesn't take it, and the exit code isn't 0 then. That each run gets that far, with the right text, is only tested.
+15. At the start, and after each turn and second of standing, the controller asks for lines until none is waiting or it has asked 2,000 times. It then takes the changes and reads the panel, all before a station fires. Finding those lines in the input, and what each one means, is only tested.
 
 ## What's only tested
 - That the records match the garments, that a run ends, and that a spoiled shirt rides no more laps than it would have if it were good. The controller is run on generated jobs, against a second press that keeps its own record of each garment, and of when and how it was damaged. Each cycle's loading and wiping, and the counts after any changes, are compared with that record too. It's also run with lost and late commands, and with the operator racing the stations.
-- That typing and signals reach the panel. The whole command is run against a generated operator, and with its output stalled or closed. The compiler does check that a wait for standard output can't hold up the listening.
+- That typing and signals reach the panel. The whole command is run against a generated operator, with its output stalled or closed, and with input that's endless or shared with another reader. The compiler does check that a wait for standard output can't hold up the listening.
 - The printed text and the exit code. The notices are compared each second with a timeline of the press's movements and wipes. The report is read back and compared with the controller's account, and with the counts that were confirmed.
 - Reading the job and the options, the order in which sizes are loaded, and the simulated press.
 
