@@ -9,6 +9,7 @@ import ./keyboard { Typed }
 import ./mishaps { Pause }
 import ./panel { Controls }
 import ./route
+import ./sample_jobs { one_lap_job }
 import ./size_change { Scheduled, SizeChange }
 import ./watch { Watch }
 
@@ -23,11 +24,7 @@ Silent is Keyboard {
 
 data Run { ending: Ending, wheel: Wheel, machine: Machine }
 
-// Each shirt needs one lap.
-fn small_job(rest: Str) -> Job {
-  press = "station load\nstation print red\nstation dry\nstation cool\nstation unload"
-  job_file.parse("{press}\nink red cool 1\n{rest}")
-}
+fn small_job(rest: Str) -> Job { job_file.parse(one_lap_job(rest)) }
 
 // Runs the job, and checks that the controller's account agrees with the garments that came off.
 fn run(job: Job, troubles: [((Int, Int), Trouble)] = []) -> Run {

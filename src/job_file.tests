@@ -1,9 +1,10 @@
 import ./job { Step, Unworkable }
-
-const press = "station load\nstation print red\nstation dry\nstation cool\nstation unload\n"
+import ./sample_jobs { five_stations, one_lap_job }
 
 test "a job is read past comments, blank lines, CR LF and a byte-order mark" {
-  parsed = parse("\u{feff}{press}\n# twice\r\nink red cool 2 # thick\r\n\tink red cool 0\nsize M 7")
+  parsed = parse(
+    "\u{feff}{five_stations}\n# twice\r\nink red cool 2 # thick\r\n\tink red cool 0\nsize M 7"
+  )
   expect parsed.stations == [:load, :work(:print("red")), :work(:dry), :work(:cool), :unload]
   expect parsed.recipe == [:print("red"), :dry, :cool, :cool, :print("red"), :dry]
   expect parsed.order == [OrderLine { size_name: "M", wanted: 7 }]
@@ -11,12 +12,12 @@ test "a job is read past comments, blank lines, CR LF and a byte-order mark" {
 
 test "wet inks share the drying and the cooling of the next ink that's dried" {
   red = Step.print("red")
-  expect parse("{press}ink red cool 0\nink red wet\nink red wet\nink red cool 1\nsize M 1").recipe
-    == [red, :dry, red, red, red, :dry, :cool]
+  inks = "ink red cool 0\nink red wet\nink red wet\nink red cool 1\n"
+  expect parse("{five_stations}{inks}size M 1").recipe == [red, :dry, red, red, red, :dry, :cool]
 }
 
 fn mistake_in(line: Str) -> Mistake? {
-  _ = parse("{press}ink red cool 1\nsize M 1\n{line}") catch BadLine(bad) {
+  _ = parse(one_lap_job("size M 1\n{line}")) catch BadLine(bad) {
     expect bad.number == 8
     return bad.mistake
   }
@@ -61,24 +62,24 @@ test mistake_in {
 test "a job that the press can't do is refused" {
   order = "ink red cool 1\nsize M 1\n"
   expect parse("") fails Unworkable.bad_ends
-  expect parse("station empty\n{press}{order}") fails Unworkable.bad_ends
-  expect parse("{press}station empty\n{order}") fails Unworkable.bad_ends
-  expect parse("{press}{press}{order}") fails Unworkable.bad_ends
-  expect parse("{press}size M 1") fails Unworkable.no_inks
-  expect parse("{press}{order}ink red wet") fails Unworkable.ends_wet
-  expect parse("{press}ink blue wet\n{order}") fails Unworkable.no_station(:print("blue"))
-  expect parse("{press}ink red cool 1") fails Unworkable.no_sizes
-  expect parse("{press}{order}ink blue cool 1") fails Unworkable.no_station(:print("blue"))
-  expect parse(press.replace("dry", "empty") + order) fails Unworkable.no_station(:dry)
-  expect parse(press.replace("cool", "empty") + order) fails Unworkable.no_station(:cool)
+  expect parse("station empty\n{five_stations}{order}") fails Unworkable.bad_ends
+  expect parse("{five_stations}station empty\n{order}") fails Unworkable.bad_ends
+  expect parse("{five_stations}{five_stations}{order}") fails Unworkable.bad_ends
+  expect parse("{five_stations}size M 1") fails Unworkable.no_inks
+  expect parse("{five_stations}{order}ink red wet") fails Unworkable.ends_wet
+  expect parse("{five_stations}ink blue wet\n{order}") fails Unworkable.no_station(:print("blue"))
+  expect parse("{five_stations}ink red cool 1") fails Unworkable.no_sizes
+  expect parse("{five_stations}{order}ink blue cool 1") fails Unworkable.no_station(:print("blue"))
+  expect parse(five_stations.replace("dry", "empty") + order) fails Unworkable.no_station(:dry)
+  expect parse(five_stations.replace("cool", "empty") + order) fails Unworkable.no_station(:cool)
 }
 
 test "inks that need no cooling need no cooling station" {
-  expect parse(press.replace("cool", "empty") + "ink red cool 0\nsize M 1") succeeds
+  expect parse(five_stations.replace("cool", "empty") + "ink red cool 0\nsize M 1") succeeds
 }
 
 test "limits have defaults, and the last line for each one counts" {
-  job = "{press}ink red cool 1\nsize M 1\n"
+  job = one_lap_job("size M 1\n")
   expect parse(job).limits == Limits { wet: 120, warm: 5, heat: 30, jam: 300 }
   expect parse("{job}limit wet 9\nlimit wet 1\nlimit heat 2\nlimit jam 3").limits
     == Limits { wet: 1, heat: 2, jam: 3 }
@@ -88,7 +89,8 @@ test "limits have defaults, and the last line for each one counts" {
 test "the last wipe line counts, and only in a job with wet ink" {
   job = "ink red cool 1\nsize M 1\n"
   wipes = "wipe every 9 for 8\nwipe every 2 for 30\n"
-  expect parse("{press}{wipes}ink red wet\n{job}").wiping == Wiping { shirts: 2, seconds: 30 }
-  expect parse("{press}ink red wet\n{job}").wiping is none
-  expect parse("{press}{wipes}{job}").wiping is none
+  expect parse("{five_stations}{wipes}ink red wet\n{job}").wiping
+    == Wiping { shirts: 2, seconds: 30 }
+  expect parse("{five_stations}ink red wet\n{job}").wiping is none
+  expect parse("{five_stations}{wipes}{job}").wiping is none
 }

@@ -2,6 +2,7 @@
 import sim
 import unix
 import server/scenarios { CommandResult, HostProcess, wait, write_file }
+import ./sample_jobs { one_lap_job, station_lines }
 
 const team_shirts: [u8] = embed "../jobs/team-shirts.job"
 const wet_on_wet: [u8] = embed "../jobs/wet-on-wet.job"
@@ -28,11 +29,6 @@ fn run_command(arguments: Str, input: [u8] = []) -> CommandResult {
   process = start_command(arguments, input)
   exit_code = process.wait_for_exit(24h) else panic("the command never ended")
   CommandResult { exit_code, stdout: process.stdout(), stderr: process.stderr() }
-}
-
-fn one_lap_job(rest: Str) -> Text {
-  press = "station load\nstation print red\nstation dry\nstation cool\nstation unload"
-  "{press}\nink red cool 1\n{rest}"
 }
 
 fn refusal(message: Str) -> CommandResult {
@@ -371,11 +367,6 @@ test "a long pause spoils the wet and the heated shirts, which are replaced" wit
 fn two_heater_job(rest: Str) -> Text {
   press = station_lines("print white, dry, cool, dry, print red, dry")
   "{press}ink white cool 1\nink red cool 0\n{rest}"
-}
-
-// Takes the stations between load and unload, with commas between them.
-fn station_lines(stations: Str) -> Text {
-  "load, {stations}, unload".split(',').map(station => "station {station}\n").join("")
 }
 
 test "a cooled shirt that stands under a heater is cooled again before its next color"

@@ -1,20 +1,13 @@
 import ./job_file
+import ./sample_jobs { one_lap_job }
+import ./wheel { run_cycle }
 
 const size_names: List<Text> = ["S", "M", "L"]
 
 // Runs a cycle for each item, with a fault at the station that it names, and then halts.
 fn wheel_after(faulty_stations: [u8]) -> Wheel {
-  press = "station load\nstation print red\nstation dry\nstation cool\nstation unload"
-  var wheel = Wheel.new(job_file.parse("{press}\nink red cool 1\nsize S 2\nsize M 3\nsize L 9"))
-  for faulty in faulty_stations {
-    for station in 0..wheel.pallets.size {
-      action = wheel.action_at(station) else continue
-      wheel.record(station, action, if faulty % 8 == station { :fault } else { none })
-    }
-
-    wheel.turn()
-  }
-
+  var wheel = Wheel.new(job_file.parse(one_lap_job("size S 2\nsize M 3\nsize L 9")))
+  for faulty in faulty_stations { _ = run_cycle(edit wheel, faulty_station: Int(faulty % 8)) }
   wheel.abandon()
   wheel
 }

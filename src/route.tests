@@ -1,10 +1,10 @@
 import ./job_file
+import ./sample_jobs { station_lines }
 
 // Takes the stations between load and unload, and the inks, with commas between them.
 fn laps_for(stations: Str, inks: Str) -> Int {
-  station_lines = "load, {stations}, unload".split(',').map(station => "station {station}\n")
   ink_lines = inks.split(',').map(ink => "ink {ink}\n")
-  laps(job_file.parse(station_lines.join("") + ink_lines.join("") + "size M 1"))
+  laps(job_file.parse(station_lines(stations) + ink_lines.join("") + "size M 1"))
 }
 
 test laps_for {
