@@ -9,7 +9,7 @@ import ./keyboard { Typed }
 import ./mishaps { Pause }
 import ./panel { Controls }
 import ./route
-import ./sample_jobs { one_lap_job }
+import ./sample_jobs { ShirtSize, one_lap_job }
 import ./size_change { Scheduled, SizeChange }
 import ./watch { Watch }
 
@@ -164,7 +164,6 @@ test "a jam that clears during a pause doesn't turn the wheel, or count toward i
 
 // Generated runs use small numbers, so that their events often meet a shirt, and each other.
 type Color = red | blue
-type ShirtSize = small | large
 type Extra = screen(Color) | heater | cooler | empty
 type Few = Int where 0 <= it <= 3
 type Early = Int where 1 <= it <= 24

@@ -2,37 +2,14 @@
 import sim
 import unix
 import server/scenarios { CommandResult, HostProcess, wait, write_file }
-import ./sample_jobs { one_lap_job, station_lines }
-
-const team_shirts: [u8] = embed "../jobs/team-shirts.job"
-const wet_on_wet: [u8] = embed "../jobs/wet-on-wet.job"
-
-fn with_carousel(scene: fn()) {
-  scenarios.run(main, autostart: false, () => {
-    write_file("team.job", team_shirts)
-    scene()
-  })
+import ./sample_jobs {
+  ShirtSize, one_lap_job, red_job, station_lines, team_shirts, three_sizes, two_heater_job,
+  wet_on_wet,
 }
-
-// The simulated machine only gives a command's input its own file flags if there's a terminal. So
-// each has one, which is its input unless something is piped in.
-fn start_command(arguments: Str, piped_input: [u8]? = none) -> HostProcess {
-  scenarios.start_command(
-    arguments,
-    piped_input: piped_input,
-    has_piped_output: true,
-    has_terminal: true,
-  )
-}
-
-fn run_command(arguments: Str, input: [u8] = []) -> CommandResult {
-  process = start_command(arguments, input)
-  exit_code = process.wait_for_exit(24h) else panic("the command never ended")
-  CommandResult { exit_code, stdout: process.stdout(), stderr: process.stderr() }
-}
-
-fn refusal(message: Str) -> CommandResult {
-  CommandResult { exit_code: 2, stderr: "carousel: {message}\n" }
+import ./scenarios/drawn { Gap, Moments, Word, Words }
+import ./scenarios/harness {
+  outcome, paused, pausing, refusal, run_command, start_command, start_long_order, still_scheduled,
+  with_carousel,
 }
 
 test "plan shows the laps, and the work in each" with scenarios {
@@ -274,15 +251,6 @@ test "a stop before anything is loaded, or after everything is, loses nothing" w
   })
 }
 
-// Returns in the third cycle, while the third shirt is being loaded.
-fn start_long_order() -> HostProcess {
-  sim.set_max_delay(0ms)
-  write_file("long.job", one_lap_job("size M 9"))
-  process = start_command("run long.job --speed 1")
-  wait(12s)
-  process
-}
-
 test "typing stop, or a signal, finishes the shirts on the wheel" with scenarios {
   with_carousel(() => {
     process = start_long_order()
@@ -363,12 +331,6 @@ test "a long pause spoils the wet and the heated shirts, which are replaced" wit
   })
 }
 
-// A cooled shirt passes a heater in the fifth cycle, just before its second color.
-fn two_heater_job(rest: Str) -> Text {
-  press = station_lines("print white, dry, cool, dry, print red, dry")
-  "{press}ink white cool 1\nink red cool 0\n{rest}"
-}
-
 test "a cooled shirt that stands under a heater is cooled again before its next color"
     with scenarios {
   with_carousel(() => {
@@ -404,15 +366,6 @@ test "a cooled shirt that stands under a heater is cooled again before its next 
         """,
     }
   })
-}
-
-// Returns the report's headline and its totals: wanted, good, lost and short.
-fn outcome(job: Str, options: Str) -> Text {
-  write_file("a.job", job)
-  lines =
-    run_command("run a.job {options}").stdout.lines().map(line => line.words().list().join(" "))
-  expect lines[0] == "Each shirt needs 1 lap."
-  lines.filter(line => line.contains(" after ") or line.starts_with("total")).join(" ")
 }
 
 test "only standing under a heater for longer than the warm limit costs a lap" with scenarios {
@@ -659,8 +612,6 @@ test "a job with no wet ink, or no wipe line, is loaded without a break" with sc
   })
 }
 
-fn red_job(sizes: Str) -> Text { "{station_lines("print red, dry")}ink red cool 0\n{sizes}" }
-
 // The first batch is off after six cycles, and the wipe is due in the seventh.
 fn batch_of_two_job(sizes: Str) -> Text {
   press = station_lines("print red, print black, dry")
@@ -855,9 +806,6 @@ test "a typed pause holds the press, even through a stop, until it's resumed" wi
   })
 }
 
-const pausing = "carousel: pausing: wait until the press is still\n"
-const paused = "carousel: paused: the press is still, type resume to go on\n"
-
 test "the press doesn't say paused until its stations have ended their strokes" with scenarios {
   with_carousel(() => {
     sim.set_max_delay(0ms)
@@ -1035,8 +983,6 @@ test "a halt that's waiting behind three sizes loses no shirt" with scenarios {
   })
 }
 
-const three_sizes = "size S 3\nsize M 5\nsize L 2"
-
 test "a stop that's waiting behind 300 sizes loads nothing" with scenarios {
   with_carousel(() => {
     write_file("a.job", red_job(three_sizes))
@@ -1094,7 +1040,7 @@ test "lines beyond the limit let the press run, and are each heard once, in orde
   })
 }
 
-type Changes = List<(SizeName, Gap)> where it.size <= 6
+type Changes = List<(ShirtSize, Gap)> where it.size <= 6
 
 test "whatever is waiting as a cycle begins does just what that cycle's options would" (
   changes: Changes,
@@ -1199,8 +1145,6 @@ test "a stroke's row comes before the notice that the press is still" with scena
     expect lines[lines.size - 2].starts_with("1  #1*") and lines.last() == paused
   })
 }
-
-const still_scheduled = "carousel: a --pause is holding the press, and will end by itself\n"
 
 test "resume doesn't say resuming while a --pause holds the press" with scenarios {
   with_carousel(() => {
@@ -1407,7 +1351,6 @@ test "whenever the output is lost, and however the run ends, there's one whole r
 
 // The operator's part in a run. Each step is followed by a wait of some seconds.
 type Deed = pause | resume | stop | halt | terminate
-type Moments = u8 where it <= 20
 type Shift = List<(Deed, Moments)> where it.size <= 8
 
 // What the watched output has shown so far.
@@ -1524,8 +1467,6 @@ fn Told.begin_second(edit self) {
 }
 
 // Here size sets the count that's there already, so it mustn't change the timeline.
-type Word = pause | resume | stop | halt | size
-
 fn Told.hear(edit self, word: Word) {
   match word {
     :pause => {
@@ -1557,8 +1498,6 @@ fn Told.hear(edit self, word: Word) {
 }
 
 type MiddleCycle = Int where 2 <= it <= 4
-type Gap = u8 where it <= 7
-type Words = List<(Gap, Word)> where it.size <= 12
 
 test "whenever the operator types, each notice is true and on time" (
   words: Words,
@@ -1631,8 +1570,7 @@ test "a wipe takes its full time, even if a change leaves nothing to load after 
 }
 
 // Each call from a customer comes after a gap, and the press may be paused while it's typed in.
-type Calls = List<(Gap, SizeName, Moments, Bool)> where it.size <= 8
-type SizeName = small | large
+type Calls = List<(Gap, ShirtSize, Moments, Bool)> where it.size <= 8
 
 test "whatever is typed, the report wants the last count that was confirmed" (
   calls: Calls,
