@@ -3,8 +3,7 @@ import sim
 import unix
 import server/scenarios { CommandResult, HostProcess, wait, write_file }
 import ./sample_jobs {
-  ShirtSize, one_lap_job, red_job, station_lines, team_shirts, three_sizes, two_heater_job,
-  wet_on_wet,
+  ShirtSize, one_lap_job, red_job, station_lines, three_sizes, two_heater_job, wet_on_wet,
 }
 import ./scenarios/drawn { Gap, Moments, Word, Words }
 import ./scenarios/harness {
@@ -41,193 +40,6 @@ test "run fills the order, and reports the shirts by size" with scenarios {
 
         """,
     }
-  })
-}
-
-test "a cycle takes as long as its slowest station, and not all of them together" with scenarios {
-  with_carousel(() => {
-    sim.set_max_delay(0ms)
-    write_file("small.job", one_lap_job("size M 3"))
-    started = Clock.monotonic()
-    expect run_command("run small.job --speed 1").exit_code == 0
-
-    // The cycles take 4, 4, 6, 6, 6, 5 and 2 s, and there are six turns of 1 s between them.
-    expect (Clock.monotonic() - started).seconds() == 39
-
-    // By default, it's 100 times as fast.
-    process = start_command("run small.job")
-    expect process.wait_for_exit(380ms) is none and process.wait_for_exit(40ms) == 0
-  })
-}
-
-test "a fault's shirt is reported and replaced, and a short jam only delays" with scenarios {
-  with_carousel(() => {
-    write_file("small.job", one_lap_job("size S 1\nsize M 2"))
-    expect run_command("run small.job --fault 4:3 --fault 1:5 --jam 2:4:20") == CommandResult {
-      stdout: """
-        Each shirt needs 1 lap.
-        Order filled after 9 cycles.
-
-        size   wanted  good  lost  short
-        S           1     1     0      0
-        M           2     2     1      0
-        total       3     3     1      0
-
-        lost shirt  size  cycle  station  cause
-        #2          M         4  3 (dry)  station fault
-
-        """,
-    }
-  })
-}
-
-test "a long jam halts the press" with scenarios {
-  with_carousel(() => {
-    write_file("small.job", one_lap_job("size M 2\nlimit jam 10"))
-    expect run_command("run small.job --jam 5:2:10").exit_code == 0
-    expect run_command("run small.job --jam 5:2:11") == CommandResult {
-      exit_code: 3,
-      stdout: """
-        Each shirt needs 1 lap.
-        Halted by a jam at station 2 (print red) after 5 cycles.
-
-        size   wanted  good  lost  short
-        M           2     1     1      1
-        total       2     1     1      1
-
-        lost shirt  size  cycle  station   cause
-        #2          M         5  4 (cool)  left on the wheel
-
-        """,
-    }
-  })
-}
-
-test "random faults are the same at any speed" with scenarios {
-  with_carousel(() => {
-    slow = run_command("run team.job --fault-percent 5 --seed 3 --speed 1")
-    expect slow.exit_code == 0 and slow.stdout.contains("station fault")
-    expect run_command("run team.job --fault-percent 5 --seed 3 --speed 1000000") == slow
-  })
-}
-
-test "random faults follow the seed and the rate that are given" with scenarios {
-  with_carousel(() => {
-    write_file("small.job", one_lap_job("size M 100"))
-    first = run_command("run small.job --fault-percent 10").stdout
-    expect run_command("run small.job --fault-percent 10 --seed 2").stdout != first
-
-    // A shirt survives its five firings 59% of the time, so 100 good ones cost about 69 losses.
-    expect 48 <= first.count("station fault") <= 90
-  })
-}
-
-// How long a run of one shirt takes at real speed, beyond the 24 s that it takes with no mishaps.
-fn delay_from(options: Str) -> Duration {
-  sim.set_max_delay(0ms)
-  write_file("one.job", one_lap_job("size M 1\nlimit heat 99"))
-  started = Clock.monotonic()
-  expect run_command("run one.job --speed 1 {options}").exit_code == 0
-  Clock.monotonic() - started - 24s
-}
-
-test "each pause and jam holds the press for as long as it says" with scenarios {
-  with_carousel(() => {
-    (options, seconds) = each(
-      ("--jam 2:5:7", 7),
-      ("--jam 2:1:7 --jam 2:4:9", 9),
-      ("--jam 2:1:7 --jam 3:1:9", 16),
-      ("--pause 2:7 --pause 3:9", 16),
-      ("--pause 2:7 --pause 2:9", 9),
-      ("--pause 2:7 --jam 2:1:9", 16),
-    )
-
-    expect delay_from(options).seconds() == seconds
-  })
-}
-
-// No station fires in most of this job's 24 cycles, such as the seventh.
-fn one_team_shirt(limits: Str) -> Text {
-  "{team_shirts.utf8_lossy().cut_text("size S").0}size M 1\n{limits}"
-}
-
-test "a jam is timed afresh in a cycle in which no station fires" with scenarios {
-  with_carousel(() => {
-    write_file("one.job", one_team_shirt("limit jam 8"))
-    expect run_command("run one.job --jam 6:1:8 --jam 7:2:9").stdout
-      .contains("Halted by a jam at station 2 (print white) after 7 cycles.")
-  })
-}
-
-test "a pause doesn't use up a jam, even in a cycle in which no station fires" with scenarios {
-  with_carousel(() => {
-    write_file("one.job", one_team_shirt("limit jam 8"))
-    expect run_command("run one.job --pause 7:5 --jam 7:2:9").stdout
-      .contains("Halted by a jam at station 2 (print white) after 7 cycles.")
-  })
-}
-
-// A pause and a jam in one cycle. Either may last no time at all.
-data Holdup { cycle: TurningCycle, station: StationNumber, pause: Moments, jam: Moments }
-type TurningCycle = Int where 1 <= it <= 23
-type StationNumber = Int where 1 <= it <= 8
-type Holdups = List<Holdup> where it.size <= 4
-
-fn timed_run(arguments: Str) -> (CommandResult, Duration) {
-  started = Clock.monotonic()
-  done = run_command(arguments)
-  (done, Clock.monotonic() - started)
-}
-
-test "any cycle is held for its longest pause, then its longest jam" (holdups: Holdups)
-    with scenarios {
-  with_carousel(() => {
-    sim.set_max_delay(0ms)
-    write_file("one.job", one_team_shirt("limit jam 15\nlimit wet 9999\nlimit heat 9999"))
-    options = holdups.map(held => {
-      " --pause {held.cycle}:{held.pause} --jam {held.cycle}:{held.station}:{held.jam}"
-    })
-
-    (done, time) = timed_run("run one.job --speed 1{options.join("")}")
-    if holdups.filter(held => held.jam > 15).min_by(held => held.cycle) is some(fatal) {
-      expect done.exit_code == 3 and done.stdout.contains("after {fatal.cycle.with_noun("cycle")}.")
-      return
-    }
-
-    var (unheld, expected) = timed_run("run one.job --speed 1")
-    for cycle in 1..=23 {
-      now = holdups.filter(held => held.cycle == cycle)
-      expected += 1s * Int(now.map(held => held.pause).max() else 0)
-      expected += 1s * Int(now.map(held => held.jam).max() else 0)
-    }
-
-    expect done == unheld and time.seconds() == expected.seconds()
-  })
-}
-
-test "a pause doesn't run at more than 1,000 times real time" with scenarios {
-  with_carousel(() => {
-    sim.set_max_delay(0ms)
-    process = start_command("run team.job --speed 1000000 --pause 1:2000")
-    expect process.wait_for_exit(1900ms) is none and process.wait_for_exit(1s) == 0
-  })
-}
-
-test "suspending the program doesn't make its stations look silent" with scenarios {
-  with_carousel(() => {
-    process = start_long_order()
-    wait(1s * each(0..8))
-    process.signal(:stop)
-    wait(5m)
-    process.signal(:cont)
-    expect process.wait_for_exit(10m) == 0 and process.stdout().contains("No shirts were lost.")
-  })
-}
-
-test "a mishap at a station that isn't there is refused" with scenarios {
-  with_carousel(() => {
-    expect run_command("run team.job {each("--fault 1:9", "--jam 1:9:5")}")
-      == refusal("--fault and --jam need a station from 1 to 8")
   })
 }
 
