@@ -18,6 +18,12 @@ pub fn two_heater_job(rest: Str) -> Text {
   "{press}ink white cool 1\nink red cool 0\n{rest}"
 }
 
+pub const three_inks = "ink red wet\nink blue wet\nink black cool 0\n"
+
+pub fn three_screen_job(rest: Str) -> Text {
+  "{station_lines("print red, print blue, print black, dry")}{rest}"
+}
+
 pub fn red_job(sizes: Str) -> Text { "{station_lines("print red, dry")}ink red cool 0\n{sizes}" }
 
 pub const three_sizes = "size S 3\nsize M 5\nsize L 2"
