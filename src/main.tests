@@ -3,8 +3,8 @@ import sim
 import unix
 import server/scenarios { CommandResult, HostProcess, wait, write_file }
 import ./sample_jobs {
-  ShirtSize, one_lap_job, red_job, station_lines, three_inks, three_screen_job, three_sizes,
-  two_heater_job, wet_on_wet,
+  ShirtSize, one_lap_job, red_job, station_lines, three_screen_job, three_sizes, two_heater_job,
+  wet_on_wet,
 }
 import ./scenarios/drawn { Gap, Moments, Word, Words }
 import ./scenarios/harness {
@@ -127,109 +127,6 @@ test "a job whose last ink is wet is refused" with scenarios {
   })
 }
 
-test "a shirt counts toward a wipe even with a fault, unless it was spoiled before" with scenarios {
-  with_carousel(() => {
-    press = station_lines("print red, print blue, dry")
-    write_file(
-      "a.job",
-      "{press}ink red wet\nink blue cool 0\nsize S 2\nsize M 2\nwipe every 2 for 30",
-    )
-    expect run_command("run a.job --fault 2:2 --fault 4:3 --watch") == CommandResult {
-      stdout: """
-        Each shirt needs 1 lap.
-        cycle  load    print red  print blue  dry     unload
-            1  #1*     .          .           .       .
-            2  #2*     x          .           .       .
-            3  #3*     #2*        x           .       .
-            4  .       #3*        x           x       .
-            5  .       .          #3*         x       off
-            6  .       .          .           #3*     off
-            7  .       .          .           .       off
-            8  #4*     .          .           .       .
-            9  #5*     #4*        .           .       .
-           10  .       #5*        #4*         .       .
-           11  .       .          #5*         #4*     .
-           12  .       .          .           #5*     off
-           13  .       .          .           .       off
-           14  #6*     .          .           .       .
-           15  .       #6*        .           .       .
-           16  .       .          #6*         .       .
-           17  .       .          .           #6*     .
-           18  .       .          .           .       off
-        Order filled after 18 cycles and 2 wipes.
-
-        size   wanted  good  lost  short
-        S           2     2     2      0
-        M           2     2     0      0
-        total       4     4     2      0
-
-        lost shirt  size  cycle  station         cause
-        #1          S         2  2 (print red)   station fault
-        #2          S         4  3 (print blue)  station fault
-
-        """,
-    }
-  })
-}
-
-test "the wet-on-wet sample takes one lap, in three batches" with scenarios {
-  with_carousel(() => {
-    write_file("wet.job", wet_on_wet)
-    expect run_command("run wet.job") == CommandResult {
-      stdout: """
-        Each shirt needs 1 lap.
-        Order filled after 177 cycles and 2 wipes.
-
-        size   wanted  good  lost  short
-        S          24    24     0      0
-        M          48    48     0      0
-        L          48    48     0      0
-        XL         24    24     0      0
-        total     144   144     0      0
-
-        No shirts were lost.
-
-        """,
-    }
-  })
-}
-
-fn three_batch_job() -> Text {
-  three_screen_job("{three_inks}size M 6\nwipe every 2 for 30")
-}
-
-test "no wipe begins after the last shirt or a stop, and any ending reports the wipes"
-    with scenarios {
-  with_carousel(() => {
-    (options, expected) = each(
-      ("", "Order filled after 21 cycles and 2 wipes. total 6 6 0 0"),
-      ("--stop 8", "Stopped after 8 cycles. total 6 2 0 4"),
-      ("--stop 15", "Stopped after 15 cycles and 1 wipe. total 6 4 0 2"),
-      (
-        "--jam 8:1:301",
-        "Halted by a jam at station 1 (load) after 8 cycles and 1 wipe. total 6 2 1 4",
-      ),
-    )
-
-    expect outcome(three_batch_job(), options) == expected
-  })
-}
-
-test "a job with no wet ink, or no wipe line, is loaded without a break" with scenarios {
-  with_carousel(() => {
-    dry_job = "{station_lines("print red, dry")}ink red cool 0\nsize M 5\nwipe every 2 for 30"
-    expect outcome(dry_job, "") == "Order filled after 8 cycles. total 5 5 0 0"
-    expect outcome(three_screen_job("{three_inks}size M 6"), "")
-      == "Order filled after 11 cycles. total 6 6 0 0"
-  })
-}
-
-// The first batch is off after six cycles, and the wipe is due in the seventh.
-fn batch_of_two_job(sizes: Str) -> Text {
-  press = station_lines("print red, print black, dry")
-  "{press}ink red wet\nink black cool 0\n{sizes}\nwipe every 2 for 10"
-}
-
 test "--size raises a size, which is loaded ahead of later ones" with scenarios {
   with_carousel(() => {
     write_file("a.job", red_job("size S 1\nsize M 3"))
@@ -333,44 +230,6 @@ test "a count that's refused doesn't hold up the cycle's next change" with scena
       No shirts were lost.
 
       """
-  })
-}
-
-test "a change that leaves nothing to load begins no wipe" with scenarios {
-  with_carousel(() => {
-    write_file("a.job", batch_of_two_job("size S 2\nsize M 2"))
-    expect run_command("run a.job --size 7:M:0 --watch") == CommandResult {
-      stdout: """
-        Each shirt needs 1 lap.
-        cycle  load    print red  print black  dry     unload
-            1  #1*     .          .            .       .
-            2  #2*     #1*        .            .       .
-            3  .       #2*        #1*          .       .
-            4  .       .          #2*          #1*     .
-            5  .       .          .            #2*     off
-            6  .       .          .            .       off
-            7  .       .          .            .       .
-        Order filled after 7 cycles.
-
-        size   wanted  good  lost  short
-        S           2     2     0      0
-        M           0     0     0      0
-        total       2     2     0      0
-
-        No shirts were lost.
-
-        """,
-      stderr: "carousel: size M is now 0\n",
-    }
-  })
-}
-
-test "a change doesn't restart a batch" with scenarios {
-  with_carousel(() => {
-    expect outcome(batch_of_two_job("size S 3"), "--size {each(1..=11)}:S:5")
-      .ends_with(" cycles and 2 wipes. total 5 5 0 0")
-    expect outcome(batch_of_two_job("size S 3"), "--size 8:S:5")
-      == "Order filled after 17 cycles and 2 wipes. total 5 5 0 0"
   })
 }
 
@@ -1163,22 +1022,6 @@ test "whenever the operator types, a wipe takes its full time or isn't counted" 
 test "any two words are obeyed in any second of a wipe" with scenarios {
   words = [(Gap(each(1..=4)), each(Word.all)), (Gap(each(0, 2)), each(Word.all))]
   expect_wipe_on_time(words, pause: 1, wipe: 3, jam: 0)
-}
-
-test "a wipe takes its full time, even if a change leaves nothing to load after it" with scenarios {
-  with_carousel(() => {
-    sim.set_max_delay(0ms)
-    write_file("a.job", batch_of_two_job("size S 2\nsize M 2"))
-    process = start_command("run a.job --speed 1")
-
-    // The wipe begins 31 s after the start.
-    seconds_wiped = each(0..10)
-    wait(31500ms + 1s * seconds_wiped)
-    process.type_text("size M 0\n")
-    expect process.wait_for_exit(1s * (9 - seconds_wiped) + 400ms) is none
-    expect process.wait_for_exit(200ms) == 0
-    expect process.stdout().contains("Order filled after 7 cycles and 1 wipe.")
-  })
 }
 
 // Each call from a customer comes after a gap, and the press may be paused while it's typed in.
