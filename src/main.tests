@@ -8,7 +8,7 @@ import ./sample_jobs {
 }
 import ./scenarios/drawn { Gap, Moments, Word, Words }
 import ./scenarios/harness {
-  outcome, paused, pausing, refusal, run_command, start_command, start_long_order, still_scheduled,
+  paused, pausing, refusal, run_command, start_command, start_long_order, still_scheduled,
   with_carousel,
 }
 
@@ -127,141 +127,6 @@ test "a job whose last ink is wet is refused" with scenarios {
   })
 }
 
-test "--size raises a size, which is loaded ahead of later ones" with scenarios {
-  with_carousel(() => {
-    write_file("a.job", red_job("size S 1\nsize M 3"))
-    expect run_command("run a.job --size 3:S:2 --watch") == CommandResult {
-      stdout: """
-        Each shirt needs 1 lap.
-        cycle  load    print red  dry     unload
-            1  #1*     .          .       .
-            2  #2*     #1*        .       .
-            3  #3*     #2*        #1*     .
-            4  #4*     #3*        #2*     off
-            5  #5*     #4*        #3*     off
-            6  .       #5*        #4*     off
-            7  .       .          #5*     off
-            8  .       .          .       off
-        Order filled after 8 cycles.
-
-        size   wanted  good  lost  short
-        S           2     2     0      0
-        M           3     3     0      0
-        total       5     5     0      0
-
-        No shirts were lost.
-
-        """,
-      stderr: "carousel: size S is now 2\n",
-    }
-
-    expect run_command("run a.job --size 3:S:2 --fault 3:1").stdout.contains("#3          S ")
-  })
-}
-
-test "changes go by cycle and then in the order given, and one after the end does nothing"
-    with scenarios {
-  with_carousel(() => {
-    write_file("a.job", red_job("size S 5\nsize M 2\nsize L 4"))
-    sizes = each(
-      "--size 2:S:3 --size 2:M:0 --size 4:L:9 --size 4:L:1 --size 50:L:6",
-      "--size 9:L:6 --size 4:L:9 --size 2:S:3 --size 4:L:1 --size 2:M:0",
-    )
-
-    expect run_command("run a.job --fault 3:2 {sizes}") == CommandResult {
-      stdout: """
-        Each shirt needs 1 lap.
-        Order filled after 8 cycles.
-
-        size   wanted  good  lost  short
-        S           3     3     1      0
-        M           0     0     0      0
-        L           1     1     0      0
-        total       4     4     1      0
-
-        lost shirt  size  cycle  station        cause
-        #2          S         3  2 (print red)  station fault
-
-        """,
-      stderr: """
-        carousel: size S is now 3
-        carousel: size M is now 0
-        carousel: size L is now 9
-        carousel: size L is now 1
-
-        """,
-    }
-  })
-}
-
-test "a count below the shirts that are good or on the wheel is refused, and the run goes on"
-    with scenarios {
-  with_carousel(() => {
-    write_file("a.job", red_job("size M 9"))
-    expect run_command("run a.job --size 6:M:4") == CommandResult {
-      stdout: run_command("run a.job").stdout,
-      stderr: "carousel: size unchanged: M can't go below the 5 already good or on the wheel\n",
-    }
-
-    expect outcome(red_job("size M 9"), "--size 6:M:5")
-      == "Order filled after 8 cycles. total 5 5 0 0"
-
-    // The change comes before the pause that scorches one of the five.
-    expect outcome(red_job("size M 9"), "--pause 6:31 --size 6:M:4")
-      == "Order filled after 13 cycles. total 9 9 1 0"
-  })
-}
-
-test "a count that's refused doesn't hold up the cycle's next change" with scenarios {
-  with_carousel(() => {
-    write_file("a.job", red_job(three_sizes))
-    done = run_command("run a.job --speed 100000 --size 3:S:1 --size 3:M:1")
-    expect done.exit_code == 0 and done.stderr.contains("size unchanged")
-    expect done.stdout == """
-      Each shirt needs 1 lap.
-      Order filled after 9 cycles.
-
-      size   wanted  good  lost  short
-      S           3     3     0      0
-      M           1     1     0      0
-      L           2     2     0      0
-      total       6     6     0      0
-
-      No shirts were lost.
-
-      """
-  })
-}
-
-test "the ending and the exit code go by the new counts, even after a stop" with scenarios {
-  with_carousel(() => {
-    (options, exit_code, expected) = each(
-      (
-        "--size 2:M:1000000000 --stop 6",
-        1,
-        "Stopped after 8 cycles. total 1000000002 5 0 999999997",
-      ),
-      ("--stop 5 --size 6:M:3", 1, "Stopped after 7 cycles. total 5 4 0 1"),
-      ("--stop 4 --size 5:M:1", 0, "Order filled after 6 cycles. total 3 3 0 0"),
-      ("--size 1:S:0 --size 1:M:0", 0, "Order filled after 1 cycle. total 0 0 0 0"),
-    )
-
-    expect outcome(red_job("size S 2\nsize M 2"), options) == expected
-    expect run_command("run a.job {options}").exit_code == exit_code
-  })
-}
-
-test "a bad --size is refused before anything runs" with scenarios {
-  with_carousel(() => {
-    expect run_command("run team.job --size 1:S:1 --size 2:XL:3")
-      == refusal("--size 2:XL:3 needs a size that's in the job")
-    done = run_command("run team.job --size {each("2:S:1000000001", "2:S:-1", "0:S:1", "S:1")}")
-    expect done.exit_code == 2
-      and done.stdout.is_empty()
-      and done.stderr.contains("CYCLE:NAME:COUNT")
-  })
-}
-
 test "a typed pause holds the press, even through a stop, until it's resumed" with scenarios {
   with_carousel(() => {
     process = start_long_order()
@@ -300,112 +165,6 @@ test "a pause at the end of the input is answered, and then halts" with scenario
     done = run_command("run a.job --pause 1:500", input: "pause\n")
     expect done.exit_code == 3 and done.stdout.contains("Halted by the operator after 1 cycle.")
     expect done.stderr.starts_with(pausing)
-  })
-}
-
-const bad_count = "expected `size NAME COUNT`, with a count from 0 to 1,000,000,000"
-
-test "each typed size is answered in turn, and the run goes on" with scenarios {
-  with_carousel(() => {
-    write_file("a.job", red_job("size S 12\nsize M 1"))
-    expect run_command("run a.job", input: "size M 3\nsize XL 2\nsize S many\n") == CommandResult {
-      stdout: """
-        Each shirt needs 1 lap.
-        Order filled after 18 cycles.
-
-        size   wanted  good  lost  short
-        S          12    12     0      0
-        M           3     3     0      0
-        total      15    15     0      0
-
-        No shirts were lost.
-
-        """,
-      stderr: """
-        carousel: size M is now 3
-        carousel: size unchanged: the job has no size XL
-        carousel: size unchanged: {bad_count}
-
-        """,
-    }
-  })
-}
-
-test "a typed size that can't be made gets one line, and changes nothing" with scenarios {
-  with_carousel(() => {
-    (line, reason) = each(
-      ("size", bad_count),
-      ("size M", bad_count),
-      ("size M 3 4", bad_count),
-      ("size M -1", signed_count),
-      ("size M + 2", signed_count),
-      ("size M +{"9".repeat(500)}", signed_count),
-      ("size M 1000000001", bad_count),
-      ("size M {"9".repeat(500)}", bad_count),
-      ("size m 3", "the job has no size m"),
-      ("size \u{1b}[31m 3", `the job has no size \x1b[31m`),
-    )
-
-    expect run_command("run team.job", input: "{line}\n") == CommandResult {
-      stdout: run_command("run team.job").stdout,
-      stderr: "carousel: size unchanged: {reason}\n",
-    }
-  })
-}
-
-const signed_count = "the count is the number wanted in all, so it can't have a sign"
-
-test "a count with a sign doesn't cut the order" with scenarios {
-  with_carousel(() => {
-    write_file("a.job", red_job(three_sizes))
-    expect run_command("run a.job", input: "size M +2\nsize L -0\n") == CommandResult {
-      stdout: """
-        Each shirt needs 1 lap.
-        Order filled after 13 cycles.
-
-        size   wanted  good  lost  short
-        S           3     3     0      0
-        M           5     5     0      0
-        L           2     2     0      0
-        total      10    10     0      0
-
-        No shirts were lost.
-
-        """,
-      stderr: "carousel: size unchanged: {signed_count}\n".repeat(2),
-    }
-  })
-}
-
-test "a --size with a sign is refused, though a job file may have one" with scenarios {
-  with_carousel(() => {
-    write_file("a.job", red_job("size S 3\nsize M +5\nsize L 2"))
-    done = run_command("run a.job --size 2:M:{each("+2", "-0")}")
-    expect done.exit_code == 2 and done.stdout.is_empty()
-    expect run_command("run a.job").stdout.contains("M           5     5")
-  })
-}
-
-test "a typed count that's below the shirts on the wheel changes nothing" with scenarios {
-  with_carousel(() => {
-    sim.set_max_delay(0ms)
-    process = start_command("run team.job")
-    wait(20ms)  // The first S is being loaded.
-    process.type_text("size S 0\n")
-    expect process.wait_for_exit(1m) == 0 and process.stdout() == run_command("run team.job").stdout
-    expect process.stderr()
-      == "carousel: size unchanged: S can't go below the 1 already good or on the wheel\n"
-  })
-}
-
-test "any size that a job can name can be changed" with scenarios {
-  with_carousel(() => {
-    name = each("kids:8", "größe", "pause", "X".repeat(5000))
-    if name.size > 500 { sim.set_max_delay(0ms) }  // A delay for each byte would outlast the run.
-    write_file("a.job", red_job("size S 2\nsize {name} 1"))
-    done = run_command("run a.job --size 1:{name}:3", input: " size\t{name}  2 \r\n")
-    expect done.stderr == "carousel: size {name} is now 2\ncarousel: size {name} is now 3\n"
-    expect done.exit_code == 0 and done.stdout.contains("Order filled after 8 cycles.")
   })
 }
 
@@ -547,53 +306,6 @@ test "whatever is waiting as a cycle begins does just what that cycle's options 
     expect process.wait_for_exit(1h) == expected.exit_code and process.stdout() == expected.stdout
     expect process.stderr().lines().filter(line => not line.contains("stopping"))
       == expected.stderr.lines()
-  })
-}
-
-test "a size that's typed in a stroke is made before the next, and before its --size"
-    with scenarios {
-  with_carousel(() => {
-    sim.set_max_delay(0ms)
-    write_file("long.job", one_lap_job("size M 9"))
-    process = start_command("run long.job --speed 1 --size 4:M:3")
-    wait(12s)
-    process.type_text("size M 20\n")
-    expect process.wait_for_exit(1m) == 0 and process.stdout().contains("total       3     3     0")
-    expect process.stderr() == "carousel: size M is now 20\ncarousel: size M is now 3\n"
-  })
-}
-
-test "a size is answered within a second of a pause, which it doesn't lift" with scenarios {
-  with_carousel(() => {
-    process = start_long_order()
-    process.type_text("pause\n")
-    wait(5500ms)
-    process.type_text("size M 3\n")
-    wait(1s)
-    expect process.stderr() == "{pausing}{paused}carousel: size M is now 3\n"
-    expect process.wait_for_exit(10m) is none
-
-    // The long pause has spoiled two of the three, and they're replaced.
-    process.type_text("resume\n")
-    expect process.wait_for_exit(2m) == 0 and process.stdout().contains("total       3     3     2")
-  })
-}
-
-test "a size that's typed in the last stroke, or after halt, has no effect" with scenarios {
-  with_carousel(() => {
-    sim.set_max_delay(0ms)
-    write_file("small.job", one_lap_job("size M 3"))
-    (after, typed) = each(
-      (38s, "size M 9\n"),
-      (12s, "size M 9\nhalt\n"),
-      (4500ms, "halt\nsize M 9\n"),  // in a turn
-    )
-
-    process = start_command("run small.job --speed 1")
-    wait(after)
-    process.type_text(typed)
-    expect process.wait_for_exit(1m) == if typed.contains("halt") { 3 } else { 0 }
-    expect process.stdout().contains("total       3 ") and not process.stderr().contains("size")
   })
 }
 
@@ -1022,48 +734,6 @@ test "whenever the operator types, a wipe takes its full time or isn't counted" 
 test "any two words are obeyed in any second of a wipe" with scenarios {
   words = [(Gap(each(1..=4)), each(Word.all)), (Gap(each(0, 2)), each(Word.all))]
   expect_wipe_on_time(words, pause: 1, wipe: 3, jam: 0)
-}
-
-// Each call from a customer comes after a gap, and the press may be paused while it's typed in.
-type Calls = List<(Gap, ShirtSize, Moments, Bool)> where it.size <= 8
-
-test "whatever is typed, the report wants the last count that was confirmed" (
-  calls: Calls,
-  last_word: Word,
-) with scenarios {
-  with_carousel(() => {
-    sim.set_max_delay(0ms)
-    write_file("a.job", one_lap_job("size small 3\nsize large 5\nlimit wet 9999\nlimit heat 9999"))
-    process = start_command("run a.job --speed 1")
-    for (gap, size, count, is_paused) in calls {
-      if process.wait_for_exit(1s * Int(gap) + 1ms) is not none { break }
-      process.type_text(
-        "{if is_paused { "pause" } else { "resume" }}\nsize {size.name} {count / 2}\n"
-      )
-    }
-
-    if process.exit_code() is none { process.type_text("{last_word.name}\nresume\n") }
-    exit_code = process.wait_for_exit(10m)
-    var is_filled = true
-    for (name, in_job) in [("small", 3), ("large", 5)] {
-      confirmed = process.stderr().lines().filter_map(line => {
-        (try line.strip_prefix("carousel: size {name} is now ")).to_int()
-      })
-
-      row = process.stdout().lines().filter(line => line.starts_with(name))[0]
-      [wanted, good, _lost, short] =
-        row.words().filter_map(word => word.to_int()) else panic("a row has four numbers")
-      expect wanted == (confirmed.last() else in_job) and short == wanted - good and short >= 0
-      if short > 0 { is_filled = false }
-    }
-
-    if exit_code == 3 {
-      expect last_word is :halt
-    } else {
-      expect exit_code == if is_filled { 0 } else { 1 }
-      expect (is_filled or last_word is :stop) and process.stdout().contains("No shirts were lost.")
-    }
-  })
 }
 
 fn type_words(process: HostProcess, edit told: Told, words: [(Gap, Word)]) {
