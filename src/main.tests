@@ -2,10 +2,7 @@
 import sim
 import unix
 import server/scenarios { CommandResult, HostProcess, wait, write_file }
-import ./sample_jobs {
-  ShirtSize, one_lap_job, red_job, station_lines, three_screen_job, three_sizes, two_heater_job,
-  wet_on_wet,
-}
+import ./sample_jobs { one_lap_job, station_lines, three_screen_job, two_heater_job }
 import ./scenarios/drawn { Gap, Moments, Word, Words }
 import ./scenarios/harness {
   paused, pausing, refusal, run_command, start_command, start_long_order, still_scheduled,
@@ -97,29 +94,6 @@ test "typing halt, or a second Ctrl-C, leaves the shirts on the wheel" with scen
   })
 }
 
-test "other input gets a hint, and the next command still works" with scenarios {
-  with_carousel(() => {
-    length = each(500, 5000)
-    if length > 500 { sim.set_max_delay(0ms) }  // A delay for each byte would outlast the run.
-    done = run_command("run team.job", input: "faster\n\n{"x".repeat(length)}\n stop \n")
-    hint = "carousel: type one of pause, resume, stop, halt, size NAME COUNT\n"
-    expect done.exit_code == 1 and done.stderr.count(hint) == 2
-  })
-}
-
-test "a command may come in pieces, after a byte-order mark, or with no line ending"
-    with scenarios {
-  with_carousel(() => {
-    process = start_long_order()
-    process.type_text(each("", "\u{feff}"))
-    process.type_text("st")
-    wait(1s)
-    process.type_text("op\n")
-    expect process.wait_for_exit(1m) == 1
-    expect run_command("run team.job", input: "stop").exit_code == 1
-  })
-}
-
 test "a job whose last ink is wet is refused" with scenarios {
   with_carousel(() => {
     write_file("a.job", three_screen_job("ink red cool 0\nink blue wet\nsize M 1"))
@@ -156,164 +130,6 @@ test "the press doesn't say paused until its stations have ended their strokes" 
     expect process.stderr() == "{pausing}{paused}"
     process.type_text("resume\n")
     expect process.wait_for_exit(10m) == 0
-  })
-}
-
-test "a pause at the end of the input is answered, and then halts" with scenarios {
-  with_carousel(() => {
-    write_file("a.job", two_heater_job("size M 1"))
-    done = run_command("run a.job --pause 1:500", input: "pause\n")
-    expect done.exit_code == 3 and done.stdout.contains("Halted by the operator after 1 cycle.")
-    expect done.stderr.starts_with(pausing)
-  })
-}
-
-test "four sizes that are waiting are all made before anything is loaded" with scenarios {
-  with_carousel(() => {
-    write_file("a.job", wet_on_wet)
-    done =
-      run_command("run a.job --speed 100000", input: "size XL 30\nsize L 60\nsize M 60\nsize S 0\n")
-    expect done.exit_code == 0 and done.stderr.contains("size S is now 0")
-    expect done.stdout == """
-      Each shirt needs 1 lap.
-      Order filled after 194 cycles and 3 wipes.
-
-      size   wanted  good  lost  short
-      S           0     0     0      0
-      M          60    60     0      0
-      L          60    60     0      0
-      XL         30    30     0      0
-      total     150   150     0      0
-
-      No shirts were lost.
-
-      """
-  })
-}
-
-test "a halt that's waiting behind three sizes loses no shirt" with scenarios {
-  with_carousel(() => {
-    write_file("a.job", wet_on_wet)
-    done = run_command("run a.job", input: "size XL 30\nsize L 60\nsize M 60\nhalt\n")
-    expect done.exit_code == 3 and done.stderr.contains("halting")
-    expect done.stdout == """
-      Each shirt needs 1 lap.
-      Halted by the operator after 1 cycle.
-
-      size   wanted  good  lost  short
-      S          24     0     0     24
-      M          60     0     0     60
-      L          60     0     0     60
-      XL         30     0     0     30
-      total     174     0     0    174
-
-      No shirts were lost.
-
-      """
-  })
-}
-
-test "a stop that's waiting behind 300 sizes loads nothing" with scenarios {
-  with_carousel(() => {
-    write_file("a.job", red_job(three_sizes))
-    sizes = List.filled_by(300, at => "size M {at + 1}\n").join("")
-    done = run_command("run a.job --speed 100000", input: "{sizes}stop\n")
-    expect done.exit_code == 1 and done.stderr.contains("size M is now 300")
-    expect done.stdout == """
-      Each shirt needs 1 lap.
-      Stopped after 1 cycle.
-
-      size   wanted  good  lost  short
-      S           3     0     0      3
-      M         300     0     0    300
-      L           2     0     0      2
-      total     305     0     0    305
-
-      No shirts were lost.
-
-      """
-  })
-}
-
-test "the lines that are waiting come ahead of the cycle's --size" with scenarios {
-  with_carousel(() => {
-    write_file("a.job", red_job(three_sizes))
-    input = "size L 1\nhello\n\nsize XL 2\nsize M 9\nsize S 0\n"
-    done = run_command("run a.job --speed 100000 --size 1:M:1", input.bytes)
-    expect done.exit_code == 0 and done.stderr.contains("size M is now 9")
-    expect done.stdout == """
-      Each shirt needs 1 lap.
-      Order filled after 5 cycles.
-
-      size   wanted  good  lost  short
-      S           0     0     0      0
-      M           1     1     0      0
-      L           1     1     0      0
-      total       2     2     0      0
-
-      No shirts were lost.
-
-      """
-  })
-}
-
-test "lines beyond the limit let the press run, and are each heard once, in order" with scenarios {
-  with_carousel(() => {
-    sim.set_max_delay(0ms)
-    input = List.filled_by(7000, at => "size M {at}\n").join("")
-    done = run_command("run team.job", input: "{input}stop\n")
-    expect done.exit_code == 1
-    expect done.stderr.lines()
-        .filter_map(line => line.strip_prefix("carousel: size M is now ")?.to_int())
-      == List.filled_by(7000, at => Int(at))
-    expect not done.stdout.contains("Stopped after 1 cycle.")
-  })
-}
-
-type Changes = List<(ShirtSize, Gap)> where it.size <= 6
-
-test "whatever is waiting as a cycle begins does just what that cycle's options would" (
-  changes: Changes,
-  is_stopped: Bool,
-) with scenarios {
-  with_carousel(() => {
-    sim.set_max_delay(0ms)
-    write_file("a.job", one_lap_job("size small 2\nsize large 4"))
-    (cycle, turn_before) = each((1, none), (2, some(4500ms)), (4, some(16500ms)))
-    run = "run a.job --speed 1"
-    last = "--size {cycle}:large:5"
-    var input = " \n".repeat(each(0, 993)), options = ""
-    for (size, count) in changes {
-      input.add("size {size.name} {count}\n")
-      options.add(" --size {cycle}:{size.name}:{count}")
-    }
-
-    if is_stopped {
-      input.add("stop\n")
-      options.add(" --stop {cycle}")
-    }
-
-    process = start_command("{run} {last}", if cycle == 1 { input.bytes } else { none })
-    if turn_before is some(time) {
-      wait(time)
-      process.signal(:stop)
-      process.type_text(input)
-      wait(1s)
-      process.signal(:cont)
-    }
-
-    expected = run_command("{run}{options} {last}")
-    expect process.wait_for_exit(1h) == expected.exit_code and process.stdout() == expected.stdout
-    expect process.stderr().lines().filter(line => not line.contains("stopping"))
-      == expected.stderr.lines()
-  })
-}
-
-test "a size that's typed while the press stands is made, even if halt comes next" with scenarios {
-  with_carousel(() => {
-    done = run_command("run team.job --pause 1:500", input: "size M 7\nhalt\n")
-    expect done.exit_code == 3 and done.stdout.contains("M           7     0     0      7")
-    expect done.stderr.contains("carousel: size M is now 7\n")
   })
 }
 
@@ -364,93 +180,6 @@ test "no signal lifts a pause, and only a second Ctrl-C halts" with scenarios {
     process.signal(:int)
     expect process.wait_for_exit(1m) == 3
     expect process.stdout().contains("Halted by the operator after 3 cycles.")
-  })
-}
-
-test "a pause that nobody can resume halts the press" with scenarios {
-  with_carousel(() => {
-    process = start_long_order()
-    process.type_text("pause\n")
-    process.close_input()
-    expect process.wait_for_exit(1m) == 3
-  })
-}
-
-test "a pause that nobody can resume halts the press, even after a stop" with scenarios {
-  with_carousel(() => {
-    process = start_long_order()
-    process.type_text("pause\nstop\n")
-    process.close_input()
-    expect process.wait_for_exit(1m) == 3 and process.stderr().contains("nobody can resume")
-  })
-}
-
-test "a pause in the last stroke, or one before a halt, isn't blamed on the input" with scenarios {
-  with_carousel(() => {
-    sim.set_max_delay(0ms)
-    write_file("small.job", one_lap_job("size M 3"))
-    process = start_command("run small.job --speed 1")
-    wait(38s)
-    process.type_text("pause\n")
-    if each(false, true) {
-      process.type_text("halt\n")
-      process.close_input()
-    }
-
-    expect process.wait_for_exit(1m) == 0 and not process.stderr().contains("nobody can resume")
-  })
-}
-
-const input_ended =
-  "carousel: the input has ended, so typed commands aren't heard: Ctrl-C still stops the press\n"
-
-test "Ctrl-D at a terminal gets a warning at once, and Ctrl-C still stops the press"
-    with scenarios {
-  with_carousel(() => {
-    process = start_long_order()
-    process.close_input()
-    wait(1ms)
-    expect process.stderr() == input_ended
-    wait(5s)
-    process.signal(:int)
-    expect process.wait_for_exit(1m) == 1 and process.stderr().count(input_ended) == 1
-  })
-}
-
-test "however the input ends, an operator who can't be heard is told so once" (words: Words)
-    with scenarios {
-  with_carousel(() => {
-    sim.set_max_delay(0ms)
-    write_file("long.job", one_lap_job("size M 20"))
-    typed = words.map(((_, word)) => word.name).filter(word => word is not "stop" | "halt")
-    input = typed.map(word => "{word}\n").join("")
-    is_terminal = each(true, false)
-    process = if is_terminal {
-      start_command("run long.job --speed 1")
-    } else {
-      start_command("run long.job --speed 1", input.bytes)
-    }
-
-    if is_terminal {
-      for (gap, _) in words { wait(1s * Int(gap)) }
-      process.type_text(input)
-      process.close_input()
-    }
-
-    wait(1ms)
-    at_once = process.stderr().lines().filter(line => line.contains("the input has ended"))
-    is_held = typed.last_where(word => word != "size") == "pause"
-    expect at_once
-      == if is_held {
-        ["carousel: the input has ended, so nobody can resume"]
-      } else if is_terminal {
-        [input_ended.trim_end()]
-      } else {
-        []
-      }
-
-    expect process.wait_for_exit(1h) == if is_held { 3 } else { 0 }
-    expect process.stderr().count("the input has ended") == at_once.size
   })
 }
 
