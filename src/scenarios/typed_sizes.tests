@@ -130,6 +130,18 @@ test "a size is answered within a second of a pause, which it doesn't lift" with
   })
 }
 
+test "a size that's typed while the press stands is made, even if halt comes next" with scenarios {
+  with_carousel(() => {
+    sim.set_max_delay(0ms)
+    process = start_command("run team.job --speed 1 --pause 1:500")
+    wait(2500ms)
+    process.type_text("size M 7\nhalt\n")
+    expect process.wait_for_exit(1s) == 3
+    expect process.stdout().contains("M           7     0     0      7")
+    expect process.stderr().contains("carousel: size M is now 7\n")
+  })
+}
+
 test "a size that's typed in the last stroke, or after halt, has no effect" with scenarios {
   with_carousel(() => {
     sim.set_max_delay(0ms)

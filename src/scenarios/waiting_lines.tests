@@ -50,7 +50,7 @@ test "a halt that's waiting behind three sizes loses no shirt" with scenarios {
   })
 }
 
-test "a size that's typed while the press stands is made, even if halt comes next" with scenarios {
+test "a size that's waiting ahead of a halt is made, even with a --pause due" with scenarios {
   with_carousel(() => {
     done = run_command("run team.job --pause 1:500", input: "size M 7\nhalt\n")
     expect done.exit_code == 3 and done.stdout.contains("M           7     0     0      7")
