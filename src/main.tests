@@ -1,7 +1,7 @@
 // The two commands at their plainest, and the jobs that they refuse. scenarios/ has the other tests
 // of the whole program, by subject.
 import server/scenarios { CommandResult, write_file }
-import ./sample_jobs { three_screen_job }
+import ./sample_jobs { one_lap_job, three_screen_job }
 import ./scenarios/harness { refusal, run_command, with_carousel }
 
 test "plan shows the laps, and the work in each" with scenarios {
@@ -36,6 +36,30 @@ test "run fills the order, and reports the shirts by size" with scenarios {
   })
 }
 
+test "README.md's example replaces a shirt that had a fault, and one that was scorched"
+    with scenarios {
+  with_carousel(() => {
+    done = run_command("run team.job --speed 100000 --fault 3:2 --pause 7:60")
+    expect done == CommandResult {
+      stdout: """
+        Each shirt needs 3 laps.
+        Order filled after 53 cycles.
+
+        size   wanted  good  lost  short
+        S           3     3     1      0
+        M           5     5     1      0
+        L           4     4     0      0
+        total      12    12     2      0
+
+        lost shirt  size  cycle  station          cause
+        #2          S         3  2 (print white)  station fault
+        #5          M         7  3 (dry)          scorched under the heater
+
+        """,
+    }
+  })
+}
+
 test "a job that can't be used is refused with the reason" with scenarios {
   with_carousel(() => {
     write_file("typo.job", "station load\nsize M\n")
@@ -51,5 +75,12 @@ test "a job whose last ink is wet is refused" with scenarios {
   with_carousel(() => {
     write_file("a.job", three_screen_job("ink red cool 0\nink blue wet\nsize M 1"))
     expect run_command("{each("plan", "run")} a.job") == refusal("the last ink has to be dried")
+  })
+}
+
+test "a size that's listed twice is refused at its second line" with scenarios {
+  with_carousel(() => {
+    write_file("a.job", one_lap_job("size M 2\nsize L 1\nsize M 3\n"))
+    expect run_command("plan a.job") == refusal("line 9: this size is already in the order")
   })
 }

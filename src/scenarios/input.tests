@@ -1,7 +1,7 @@
 // How standard input is read, and what happens when it ends.
 import sim
 import server/scenarios { wait, write_file }
-import ../sample_jobs { one_lap_job, two_heater_job }
+import ../sample_jobs { one_lap_job, station_lines, two_heater_job }
 import ./drawn { Words }
 import ./harness { pausing, run_command, start_command, start_long_order, with_carousel }
 
@@ -25,6 +25,28 @@ test "a command may come in pieces, after a byte-order mark, or with no line end
     process.type_text("op\n")
     expect process.wait_for_exit(1m) == 1
     expect run_command("run team.job", input: "stop").exit_code == 1
+  })
+}
+
+test "a piped pause that's resumed holds nothing up, and the last line is heard" with scenarios {
+  with_carousel(() => {
+    press = station_lines("print red, dry").replace("\n", "\r\n")
+    order = "\tink  red cool 0 # thin\r\nsize S 12\r\nsize kids:8 1\r\n"
+    write_file("a.job", "\u{feff}# An order\r\n\r\n{press}{order}")
+    done = run_command("run a.job", input: "pause\nresume\nsize kids:8 3")
+    expect done.exit_code == 0 and done.stderr.contains("size kids:8 is now 3")
+    expect done.stdout == """
+      Each shirt needs 1 lap.
+      Order filled after 18 cycles.
+
+      size    wanted  good  lost  short
+      S           12    12     0      0
+      kids:8       3     3     0      0
+      total       15    15     0      0
+
+      No shirts were lost.
+
+      """
   })
 }
 

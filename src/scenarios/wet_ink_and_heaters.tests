@@ -1,6 +1,6 @@
 // What standing does to a shirt that's wet or under a heater, and what a wet shirt rides past.
 import server/scenarios { CommandResult, write_file }
-import ../sample_jobs { station_lines, three_inks, three_screen_job, two_heater_job }
+import ../sample_jobs { one_lap_job, station_lines, three_inks, three_screen_job, two_heater_job }
 import ./harness { outcome, run_command, with_carousel }
 
 test "a long pause spoils the wet and the heated shirts, which are replaced" with scenarios {
@@ -21,6 +21,29 @@ test "a long pause spoils the wet and the heated shirts, which are replaced" wit
         #5          M         7  3 (dry)          scorched under the heater
         #2          S         7  6 (print black)  wet ink skinned over
         #1          S         7  7 (empty)        wet ink skinned over
+
+        """,
+    }
+  })
+}
+
+test "the last heat limit counts, pauses overlap, and a loss in a stop isn't replaced"
+    with scenarios {
+  with_carousel(() => {
+    write_file("a.job", "limit heat 2\n" + one_lap_job("size M 4\nlimit heat 9"))
+    done = run_command("run a.job --speed 100000 --pause 3:6 --pause 3:9 --pause 5:10 --stop 5")
+    expect done == CommandResult {
+      exit_code: 1,
+      stdout: """
+        Each shirt needs 1 lap.
+        Stopped after 8 cycles.
+
+        size   wanted  good  lost  short
+        M           4     3     1      1
+        total       4     3     1      1
+
+        lost shirt  size  cycle  station  cause
+        #3          M         5  3 (dry)  scorched under the heater
 
         """,
     }
@@ -198,5 +221,27 @@ test "scorching or skinning over in the same second is the cause, and not settin
 
     write_file("a.job", heater_between_job("size M 1\n{limits}"))
     expect run_command("run a.job --pause 3:60").stdout.ends_with("3  3 (dry)  {cause}\n")
+  })
+}
+
+test "one second can scorch one shirt and skin over another" with scenarios {
+  with_carousel(() => {
+    write_file("a.job", heater_between_job("size M 3\nlimit wet 5\nlimit heat 5"))
+    done = run_command("run a.job --speed 100000 --pause 4:6")
+    expect done == CommandResult {
+      stdout: """
+        Each shirt needs 1 lap.
+        Order filled after 10 cycles.
+
+        size   wanted  good  lost  short
+        M           3     3     2      0
+        total       3     3     2      0
+
+        lost shirt  size  cycle  station         cause
+        #2          M         4  3 (dry)         scorched under the heater
+        #1          M         4  4 (print blue)  wet ink skinned over
+
+        """,
+    }
   })
 }
