@@ -9,6 +9,8 @@ import ./route
 import ./size_change { Request }
 import ./wheel { Action, Cause, Wheel }
 
+part drive/terms
+
 // Why the press can't go on.
 pub type Halt = jammed(station: Size) | silent_station(station: Size) | wheel_failed | by_operator
 
@@ -20,73 +22,32 @@ pub port Display {
   show(wheel: Wheel, actions: [Action?], is_still: Bool) within forever -> shown
 }
 
-spec fn was_stop_ordered() -> Bool {
-  any Panel.orders(_, _) returned orders { orders.is_stopped }
-}
+// A cycle begins with the operator's commands, any pause and any wipe. Then all the stations fire,
+// and the wheel turns once they're clear. This fails with the reason if the press halts.
+fn run_cycles(edit wheel: Wheel) {
+  proved require wheel.acted.is_empty()
 
-spec fn may_move() -> Bool {
-  last Panel.orders(_, _) returned orders and not orders.is_paused and not orders.is_halted
-}
+  claim if succeeds { wheel.is_finished() }
+  claim is_as_confirmed((old wheel).wanted, wheel.wanted)
+  claim if fails halt { is_reason(halt) }
+  claim if wheel.is_stopping { (old wheel).is_stopping or was_stop_ordered() }
 
-// Whether the panel has been read since the press last turned or stood.
-spec fn is_panel_fresh() -> Bool {
-  after Press.turn() returned _ { Panel.orders called }
-    and after Press.stand() returned _ { Panel.orders called }
-}
+  loop {
+    invariant is_press_answering() and wheel.acted.is_empty()
+    invariant wheel.cycle == (old wheel).cycle + Press.turn.calls.size
+    invariant wheel.is_stopping or not was_stop_ordered()
+    invariant is_as_confirmed((old wheel).wanted, wheel.wanted)
 
-spec fn is_panel_read_since_shown() -> Bool {
-  after Display.show(_, _, _) returned _ { Panel.orders called }
-}
-
-spec fn is_panel_read_since_confirmed() -> Bool {
-  after operator.confirm_pause() returned _ { Panel.orders called }
-}
-
-// Whether the wheel has turned, and every station has answered, each time that it was told to.
-spec fn is_press_answering() -> Bool {
-  every Press.turn() returned answer { answer is :turned }
-    and every Press.stand() returned answer { answer is :stood }
-    and every Press.fire(_, _, _) returned answer { answer is :done | :fault }
-}
-
-spec fn was_silent(station: Size) -> Bool {
-  Press.fire(station: station) returned :timed_out | :canceled | :malformed | :cut_short(_)
-}
-
-// Whether each size's count is the last that the operator was told, or else what it was at first.
-spec fn is_as_confirmed(at_first: [Count], wanted: [Count]) -> Bool {
-  at_first.size == wanted.size and every line in 0..wanted.size {
-    if operator.confirm_size(line: line) never called {
-      wanted[line] == at_first[line]
-    } else {
-      last operator.confirm_size(_, line, count) returned _ and wanted[line] == count
-    }
-  }
-}
-
-// Whether the panel has run out of changes since the press last stood.
-spec fn are_changes_taken_since_stood() -> Bool {
-  after Press.stand() returned :stood { Panel.take_request returned none }
-}
-
-// Whether the waiting lines have been heard since the press last stood, and their changes taken.
-spec fn is_input_heard_since_stood() -> Bool {
-  after Press.stand() returned :stood { operator.hear_waiting called }
-    and after operator.hear_waiting() returned _ { Panel.take_request returned none }
-}
-
-spec fn is_panel_read_since_heard() -> Bool {
-  after operator.hear_waiting() returned _ { Panel.orders called }
-}
-
-// Whether this really happened.
-spec fn is_reason(halt: Halt) -> Bool {
-  match halt {
-    :by_operator => any Panel.orders(_, _) returned orders { orders.is_halted }
-    :jammed(station) => Press.is_clear(_, station) returned false
-    :silent_station(station) => was_silent(station)
-    :wheel_failed => any Press.turn() returned answer { answer is not :turned }
-      or any Press.stand() returned answer { answer is not :stood }
+    hear_commands(edit wheel)
+    obey_panel(edit wheel)
+    if wheel.wipe_due() is some(seconds) { wipe_screens(edit wheel, seconds) }
+    prove is_panel_fresh()  // Without this, the proof needs a long search.
+    prove are_changes_taken_since_stood()
+    prove is_input_heard_since_stood()
+    prove is_panel_read_since_heard()
+    fire_stations(edit wheel)
+    if wheel.is_finished() { return }
+    turn_when_clear(edit wheel)
   }
 }
 
@@ -185,36 +146,10 @@ pub fn drive(edit wheel: Wheel) -> Ending uses Press, Panel, Keyboard, Display, 
   if wheel.is_filled() { :filled } else { :stopped }
 }
 
-fn run_cycles(edit wheel: Wheel) {
-  proved require wheel.acted.is_empty()
-
-  claim if succeeds { wheel.is_finished() }
-  claim is_as_confirmed((old wheel).wanted, wheel.wanted)
-  claim if fails halt { is_reason(halt) }
-  claim if wheel.is_stopping { (old wheel).is_stopping or was_stop_ordered() }
-
-  loop {
-    invariant is_press_answering() and wheel.acted.is_empty()
-    invariant wheel.cycle == (old wheel).cycle + Press.turn.calls.size
-    invariant wheel.is_stopping or not was_stop_ordered()
-    invariant is_as_confirmed((old wheel).wanted, wheel.wanted)
-
-    change_sizes(edit wheel)
-    obey_panel(edit wheel)
-    if wheel.wipe_due() is some(seconds) { wipe_screens(edit wheel, seconds) }
-    prove is_panel_fresh()  // Without this, the proof needs a long search.
-    prove are_changes_taken_since_stood()
-    prove is_input_heard_since_stood()
-    prove is_panel_read_since_heard()
-    fire_stations(edit wheel)
-    if wheel.is_finished() { return }
-    turn_when_clear(edit wheel)
-  }
-}
-
-// Makes or refuses each change of a size's count that has come, and tells the operator which.
-// That's done after a turn or a second of standing, and not after a stroke, which may be the last.
-fn change_sizes(edit wheel: Wheel) {
+// Hears every command that's waiting, even a halt, and then makes or refuses each change of a
+// size's count. That's done after a turn or a second of standing, and not after a stroke, which may
+// be the last.
+fn hear_commands(edit wheel: Wheel) {
   claim wheel.differs_only_in_wanted(old wheel)
   claim is_as_confirmed((old wheel).wanted, wheel.wanted)
   claim Panel.take_request returned none
@@ -295,6 +230,18 @@ fn obey_panel(edit wheel: Wheel) {
   }
 }
 
+fn stand(edit wheel: Wheel) {
+  // Each second that the press stands counts against the shirts, once.
+  claim Press.stand.calls.size == 1 and succeeds == (Press.stand returned :stood)
+  claim Wheel.stand.calls.size == if succeeds { 1 } else { 0 }
+  claim is_as_confirmed((old wheel).wanted, wheel.wanted)
+  claim are_changes_taken_since_stood() and is_input_heard_since_stood()
+
+  if Press.stand() is not :stood { fail Halt.wheel_failed }
+  wheel.stand()
+  hear_commands(edit wheel)
+}
+
 // Stands for that long, apart from any pauses, and returns once the operator lets the press move.
 fn wipe_screens(edit wheel: Wheel, seconds: Seconds) {
   proved require wheel.wipe_due() == seconds
@@ -338,17 +285,6 @@ fn wipe_screens(edit wheel: Wheel, seconds: Seconds) {
   }
 
   wheel.wipe()
-}
-
-// Whether the station was told to do the action, and this fault, or none, is what came of it.
-spec fn is_answer(station: Size, action: Action, fault: Cause?) -> Bool {
-  match fault {
-    none => Press.fire(_, station, action) returned :done
-    some(:fault) => Press.fire(_, station, action) returned :fault
-    some(:no_answer) =>
-      Press.fire(_, station, action) returned :timed_out | :canceled | :malformed | :cut_short(_)
-    else => false
-  }
 }
 
 // Fires all the stations that have work at once, and waits for every one of them.
@@ -471,18 +407,6 @@ fn turn_when_clear(edit wheel: Wheel) {
   }
 
   wheel.turn()
-}
-
-fn stand(edit wheel: Wheel) {
-  // Each second that the press stands counts against the shirts, once.
-  claim Press.stand.calls.size == 1 and succeeds == (Press.stand returned :stood)
-  claim Wheel.stand.calls.size == if succeeds { 1 } else { 0 }
-  claim is_as_confirmed((old wheel).wanted, wheel.wanted)
-  claim are_changes_taken_since_stood() and is_input_heard_since_stood()
-
-  if Press.stand() is not :stood { fail Halt.wheel_failed }
-  wheel.stand()
-  change_sizes(edit wheel)
 }
 
 type Attempt = turned | blocked(station: Size)
