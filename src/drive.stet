@@ -30,7 +30,7 @@ fn run_cycles(edit wheel: Wheel) {
   claim if succeeds { wheel.is_finished() }
   claim is_as_confirmed((old wheel).wanted, wheel.wanted)
   claim if fails halt { is_reason(halt) }
-  claim if wheel.is_stopping { (old wheel).is_stopping or was_stop_ordered() }
+  claim if wheel.is_stopping { should_stop(old wheel) }
 
   loop {
     invariant is_press_answering() and wheel.acted.is_empty()
@@ -41,10 +41,6 @@ fn run_cycles(edit wheel: Wheel) {
     hear_commands(edit wheel)
     obey_panel(edit wheel)
     if wheel.wipe_due() is some(seconds) { wipe_screens(edit wheel, seconds) }
-    prove is_panel_fresh()  // Without this, the proof needs a long search.
-    prove are_changes_taken_since_stood()
-    prove is_input_heard_since_stood()
-    prove is_panel_read_since_heard()
     fire_stations(edit wheel)
     if wheel.is_finished() { return }
     turn_when_clear(edit wheel)
@@ -55,85 +51,57 @@ fn run_cycles(edit wheel: Wheel) {
 pub fn drive(edit wheel: Wheel) -> Ending uses Press, Panel, Keyboard, Display, Stderr, tasks {
   proved require wheel.acted.is_empty()  // It starts at the beginning of a cycle.
 
-  claim never uses Press.turn except [turn_if_clear]
+  // A station only fires if the panel allows it, and never ahead of a command that's waiting. The
+  // record has turned as often as the wheel, and nothing is loaded after a stop.
+  claim before Press.fire(cycle, _, action) {
+    may_move()
+      and is_no_command_waiting()
+      and cycle == (old wheel).cycle + Press.turn.calls.size
+      and if action is :load(_) { not was_stop_ordered() }
+  } except [Display]
+
+  // The wheel only turns if the panel has allowed it since the stroke, and never while a station
+  // that didn't answer may still be at work. turn_if_clear adds that every station is clear.
+  claim before Press.turn() {
+    may_move()
+      and after Press.fire(_, _, _) returned _ { Panel.orders called }
+      and is_press_answering()
+  } except [Display]
+
+  // No wipe begins after a stop, and the panel is asked about the cycle that the press is in.
+  claim before wipe_screens(_, _) { not was_stop_ordered() }
+  claim before Panel.orders(cycle, _) { cycle == (old wheel).cycle + Press.turn.calls.size }
+
+  // The press is only said to be still once each stroke and turn is known to be over. The display
+  // is excepted here and above because it may say so too, when it's told `is_still`.
+  claim before operator.confirm_pause() { is_press_answering() } except [Display]
+  claim before Display.show(_, _, is_still) {
+    if is_still { is_press_answering() }
+  }
+
+  // It only waits for the press and the display, and only fire_together goes on during a stroke.
+  claim never uses tasks except [Press, Display, tasks.map_index]
+  claim never uses tasks except [Press, Display, fire_together]
 
   // Whatever happens, each shirt that was loaded ends up good or lost.
   claim wheel.loaded == wheel.good.sum() + wheel.losses.size
-  claim if result is :filled {
-    every line in 0..wheel.good.size { wheel.good[line] == wheel.wanted[line] }
-  }
 
   // No count changes without the operator being told, or is said to when it hasn't.
   claim is_as_confirmed((old wheel).wanted, wheel.wanted)
-
-  // The stations don't fire ahead of a change that has come.
-  claim before Press.fire(_, _, _) {
-    Panel.take_request returned none
-      and are_changes_taken_since_stood()
-      and after Press.turn() returned :turned { Panel.take_request returned none }
-  }
-
-  // Nor ahead of a line that's waiting to be read.
-  claim before Press.fire(_, _, _) {
-    operator.hear_waiting called
-      and is_input_heard_since_stood()
-      and after Press.turn() returned :turned { operator.hear_waiting called }
-      and is_panel_read_since_heard()
-  }
 
   // Each good shirt that never lost its cooling rode the laps that `plan` shows.
   claim every shirt in wheel.good_shirts {
     if shirt.setback is none { shirt.lap == route.laps(wheel.job) }
   }
 
-  // Nothing starts to move while the press is paused or halted.
-  claim before Press.fire(_, _, _) { may_move() }
-  claim before Press.turn() { may_move() }
-
-  // That answer isn't an old one: the panel is read again after each wait.
-  claim before Press.fire(_, _, _) { is_panel_fresh() and is_panel_read_since_shown() }
-  claim before Press.turn() {
-    is_panel_fresh()
-      and is_panel_read_since_shown()
-      and after Press.fire(_, _, _) returned _ { Panel.orders called }
-  }
-
-  // Those are its only waits.
-  claim never uses tasks except [Press, Display, tasks.map_index]
-
-  // The press is only said to be still once each stroke and turn is known to be over. Only
-  // fire_together goes on while one is under way.
-  claim before operator.confirm_pause() { is_press_answering() } except [Display]
-  claim before Display.show(_, _, is_still) {
-    if is_still { is_press_answering() }
-  }
-
-  claim never uses tasks except [Press, Display, fire_together]
-
-  // After that, nothing moves until the panel has been read again.
-  claim before Press.fire(_, _, _) { is_panel_read_since_confirmed() } except [Display]
-  claim before Press.turn() { is_panel_read_since_confirmed() } except [Display]
-
-  // The wheel never turns while a station that didn't answer may still be at work.
-  claim before Press.turn() { is_press_answering() }
-
-  // The record of the wheel has turned just as often as the real one.
-  claim before Press.fire(cycle, _, _) { cycle == (old wheel).cycle + Press.turn.calls.size }
-  claim before Panel.orders(cycle, _) { cycle == (old wheel).cycle + Press.turn.calls.size }
-
   // It only gives up on the order for a reason.
-  claim if result is :stopped {
-    not wheel.is_filled() and ((old wheel).is_stopping or was_stop_ordered())
+  claim match result {
+    :filled => every line in 0..wheel.good.size { wheel.good[line] == wheel.wanted[line] }
+    :stopped => not wheel.is_filled() and should_stop(old wheel)
+    :halted(halt) => is_reason(halt)
   }
 
-  claim if result is :halted(halt) { is_reason(halt) }
-
-  // A normal stop loads nothing new, begins no wipe, and doesn't end while a shirt is on the wheel.
-  claim before Press.fire(_, _, action) {
-    if action is :load(_) { not was_stop_ordered() }
-  }
-
-  claim before wipe_screens(_, _) { not was_stop_ordered() }
+  // Only a halt leaves a shirt on the wheel.
   claim if result is not :halted(_) {
     wheel.pallets.all(pallet => pallet is :bare) and Wheel.abandon never called
   }
@@ -193,30 +161,21 @@ fn change_size(edit wheel: Wheel, request: Request) {
 
 // Returns once the operator lets the press move.
 fn obey_panel(edit wheel: Wheel) {
+  claim has_only_waited(old wheel, wheel)
+  claim if succeeds { panel_says_go() and is_ready_to_go_on(old wheel, wheel) }
+  claim if fails halt { is_reason(halt) }
+  claim before operator.confirm_pause() { is_press_answering() }
+
+  // It only stands for a pause, which the panel times by the seconds that it's told.
+  claim Press.stand.calls.size == seconds_paused()
   claim before Panel.orders(cycle, seconds_stood) {
     cycle == (old wheel).cycle
       and seconds_stood == (old wheel).seconds_stood + Press.stand.calls.size
   }
 
-  claim before operator.confirm_pause() { is_press_answering() }
-  claim if succeeds {
-    may_move() and is_press_answering() and is_panel_read_since_confirmed()
-  }
-
-  claim if succeeds {
-    after Press.stand() returned _ { Panel.orders called }
-  }
-
-  claim if fails halt { is_reason(halt) }
-  claim wheel.cycle == (old wheel).cycle and wheel.acted == (old wheel).acted
+  // A pause makes no new work, wipes nothing and loads nothing.
   claim if (old wheel).is_work_done() { wheel.is_work_done() }
   claim wheel.wipes == (old wheel).wipes and if (old wheel).is_empty() { wheel.is_empty() }
-  claim Press.stand.calls.size == operator.confirm_pause.calls.size
-  claim is_as_confirmed((old wheel).wanted, wheel.wanted)
-  claim are_changes_taken_since_stood() and is_input_heard_since_stood()
-  claim if succeeds { is_panel_read_since_heard() }
-  claim if wheel.is_stopping { (old wheel).is_stopping or was_stop_ordered() }
-  claim if succeeds and ((old wheel).is_stopping or was_stop_ordered()) { wheel.is_stopping }
 
   loop {
     invariant is_as_confirmed((old wheel).wanted, wheel.wanted)
@@ -235,7 +194,7 @@ fn stand(edit wheel: Wheel) {
   claim Press.stand.calls.size == 1 and succeeds == (Press.stand returned :stood)
   claim Wheel.stand.calls.size == if succeeds { 1 } else { 0 }
   claim is_as_confirmed((old wheel).wanted, wheel.wanted)
-  claim are_changes_taken_since_stood() and is_input_heard_since_stood()
+  claim are_commands_fresh()
 
   if Press.stand() is not :stood { fail Halt.wheel_failed }
   wheel.stand()
@@ -250,35 +209,23 @@ fn wipe_screens(edit wheel: Wheel, seconds: Seconds) {
   claim before Wheel.stand(standing) { standing.pallets.all(pallet => pallet is :bare) }
   claim never uses Press except [Press.stand]
 
-  // It's only counted once it has had its time. Each second of a pause, in which the controller
-  // offers to confirm it, is on top of that.
+  // It's only counted once it has had its time, on top of any pauses.
   claim wheel.wipes == (old wheel).wipes + if succeeds { 1 } else { 0 }
-  claim if succeeds {
-    Press.stand.calls.size == seconds + operator.confirm_pause.calls.size
-  }
+  claim if succeeds { Press.stand.calls.size == seconds + seconds_paused() }
 
-  // The operator is obeyed throughout, as in any other wait.
-  claim before Panel.orders(cycle, _) { cycle == (old wheel).cycle }
-  claim before operator.confirm_pause() { is_press_answering() }
+  // The operator is obeyed throughout. A wipe of no seconds never reads the panel.
+  claim has_only_waited(old wheel, wheel)
   claim if succeeds {
-    (Panel.orders never called or may_move())
-      and is_press_answering()
-      and is_panel_read_since_confirmed()
-      and after Press.stand() returned _ { Panel.orders called }
+    (Panel.orders never called or panel_says_go()) and is_ready_to_go_on(old wheel, wheel)
   }
 
   claim if fails halt { is_reason(halt) }
-  claim wheel.cycle == (old wheel).cycle and wheel.acted == (old wheel).acted
-  claim is_as_confirmed((old wheel).wanted, wheel.wanted)
-  claim are_changes_taken_since_stood() and is_input_heard_since_stood()
-  claim if succeeds { is_panel_read_since_heard() }
-  claim if wheel.is_stopping { was_stop_ordered() }
-  claim if succeeds and was_stop_ordered() { wheel.is_stopping }
+  claim before operator.confirm_pause() { is_press_answering() }
+  claim before Panel.orders(cycle, _) { cycle == (old wheel).cycle }
 
   for wiped in 0..seconds {
-    invariant wheel.is_empty()
-    invariant is_as_confirmed((old wheel).wanted, wheel.wanted)
-    invariant Press.stand.calls.size == wiped + operator.confirm_pause.calls.size
+    invariant wheel.is_empty() and has_only_waited(old wheel, wheel)
+    invariant Press.stand.calls.size == wiped + seconds_paused()
 
     stand(edit wheel)
     obey_panel(edit wheel)
@@ -372,15 +319,17 @@ fn fire(cycle: Int, station: Size, action: Action) -> Cause? {
 fn turn_when_clear(edit wheel: Wheel) {
   proved require wheel.is_work_done()
 
-  claim before Press.turn() { may_move() and is_panel_fresh() and is_press_answering() }
-  claim before Press.turn() { is_panel_read_since_confirmed() }
+  claim before Press.turn() {
+    panel_says_go() and is_panel_fresh() and is_press_answering()
+  }
+
   claim before operator.confirm_pause() { is_press_answering() }
   claim before Panel.orders(cycle, _) { cycle == (old wheel).cycle and Press.turn.calls.size == 0 }
   claim if succeeds { is_press_answering() and wheel.acted.is_empty() }
   claim is_as_confirmed((old wheel).wanted, wheel.wanted)
   claim if fails halt { is_reason(halt) }
-  claim if succeeds and ((old wheel).is_stopping or was_stop_ordered()) { wheel.is_stopping }
-  claim if wheel.is_stopping { (old wheel).is_stopping or was_stop_ordered() }
+  claim if succeeds and should_stop(old wheel) { wheel.is_stopping }
+  claim if wheel.is_stopping { should_stop(old wheel) }
 
   // The record turns once if the real wheel did, and otherwise not at all.
   claim succeeds == (Press.turn returned :turned) and Press.turn.calls.size <= 1

@@ -67,6 +67,9 @@ claim never uses Wheel.wipe except [drive.wipe_screens]
 claim never uses Wheel.set_wanted except [drive.change_size]
 claim never uses operator.confirm_size except [drive.change_size]
 
+// Commands are only heard where the controller is proved to obey them before it moves.
+claim never uses operator.hear_waiting except [drive.hear_commands]
+
 // Only the operator pushes buttons: by typing, by a signal, or by ceasing to watch.
 claim never uses Panel.push except [operator.push]
 
