@@ -2,6 +2,8 @@
 import ./job { Count, Job, Seconds, Step }
 import ./route { Setback, Visit, is_before }
 
+part wheel/laps, wheel/terms
+
 // What a station is told to do. A line is a position in the job's order, and so stands for a size.
 pub type Action = load(line: Size) | work(Step) | unload
 
@@ -181,73 +183,6 @@ pub type Wheel {
     (@wipes == old @wipes and (old @batch).is_prefix_of(@batch)) or (old self).is_empty()
   }
 
-// Whether the shirt has had the steps that are planned up to this stop, and no others. One that has
-// had them all is still on the lap in which it got the last.
-spec fn is_on_plan(plan: [Visit], shirt: Shirt, station: Size, has_acted: Bool) -> Bool {
-  here = Visit { lap: shirt.lap, station }
-  done = shirt.received.size
-  latest = plan.get(done - 1) else route.loading
-  if plan.get(done) is some(next) {
-    not is_before(next, here) and if has_acted { latest == here } else { is_before(latest, here) }
-  } else {
-    here.lap == latest.lap
-  }
-}
-
-// Whether the shirt hasn't yet passed the stop at which the other route gives its next step. One
-// that has had them all is on no later a lap than that route ends on.
-spec fn keeps_up_with(other: [Visit], shirt: Shirt, station: Size, has_acted: Bool) -> Bool {
-  here = Visit { lap: shirt.lap, station }
-  if other.get(shirt.received.size) is some(next) {
-    is_before(here, next) or (here == next and not has_acted)
-  } else {
-    here.lap <= (other.last() else route.loading).lap
-  }
-}
-
-spec fn Shirt.is_wet(self) -> Bool { @received.last() is some(:print(_)) }
-
-// Whether the step starts a clock for a new layer, or stops those of the wet ones, and resets none.
-spec fn keeps_layer_clocks(shirt: Shirt, step: Step, later: Shirt) -> Bool {
-  match step {
-    :print(_) =>
-      later.wet_layers == shirt.wet_layers + [0] and later.dried_layers == shirt.dried_layers
-    :dry =>
-      later.wet_layers.is_empty() and later.dried_layers == shirt.dried_layers + shirt.wet_layers
-    :cool => later.wet_layers == shirt.wet_layers and later.dried_layers == shirt.dried_layers
-  }
-}
-
-// Whether no layer has stood wet for too long. The one clock that the code keeps is behind none of
-// the wet layers' own.
-spec fn Shirt.is_within_wet_limit(self, limit: Int) -> Bool {
-  0 <= @wet_seconds <= limit
-    and (@is_wet() or @wet_layers.is_empty())
-    and every seconds in @wet_layers { seconds <= @wet_seconds }
-    and every seconds in @dried_layers { seconds <= limit }
-}
-
-// However else the stations might have been used, no shirt would have needed fewer laps than it has
-// begun, given the cooling that it lost. That goes for the good shirts, and for those still on the
-// wheel.
-pub proof fn no_lap_is_wasted(wheel: Wheel, other: List<Visit>) {
-  spec needed = (other.last() else route.loading).lap
-  claim every shirt in wheel.good_shirts {
-    if could_take(wheel.job, shirt, other) { shirt.lap <= needed }
-  }
-
-  claim every pallet in wheel.pallets {
-    if pallet is :sound(shirt) and could_take(wheel.job, shirt, other) { shirt.lap <= needed }
-  }
-}
-
-// Whether the route would finish the shirt, from its loading or from where it last lost its
-// cooling.
-spec fn could_take(job: Job, shirt: Shirt, other: [Visit]) -> Bool {
-  if shirt.setback is some(setback) { return route.makes_up(job, setback, other) }
-  other.size == job.recipe.size and route.follows_recipe(job, other)
-}
-
 fn in_progress(pallets: [Pallet], line: Int) -> Int {
   pallets.count(pallet => pallet is :sound(shirt) and shirt.line == line)
 }
@@ -328,16 +263,6 @@ pub fn Wheel.action_at(self, station: Size) -> Action? {
     (:unload, :spoiled) => :unload
     else => none
   }
-}
-
-spec fn Wheel.holds_finished(self, station: Int, line: Int) -> Bool {
-  @pallets.get(station) is some(:sound(shirt))
-    and shirt.line == line
-    and shirt.received == @job.recipe
-}
-
-spec fn is_wet_print(shirt: Shirt, action: Action) -> Bool {
-  shirt.is_wet() and action is :work(:print(_))
 }
 
 // Records that the station has carried out its action, with a fault if it has one.
@@ -486,75 +411,6 @@ fn Wheel.spoil(edit self, station: Size, cause: Cause) {
   @pallets[station] = :spoiled
 }
 
-// Whether one more second of standing takes the shirt at the station past the job's heat limit.
-spec fn Wheel.would_scorch(self, station: Int) -> Bool {
-  @job.stations.get(station) is some(:work(:dry)) and @seconds_stood >= @job.limits.heat
-}
-
-spec fn Wheel.would_skin_over(self, shirt: Shirt) -> Bool {
-  shirt.is_wet() and shirt.wet_seconds >= @job.limits.wet
-}
-
-// Whether one more second sets wet ink that another color has yet to be printed on.
-spec fn Wheel.would_set(self, station: Int, shirt: Shirt) -> Bool {
-  @job.stations.get(station) is some(:work(:dry))
-    and @seconds_stood >= @job.limits.warm
-    and shirt.is_wet()
-    and @job.recipe.get(shirt.received.size) is some(:print(_))
-}
-
-// What one more second would do to the shirt at the station, if it would spoil it.
-spec fn Wheel.would_suffer(self, station: Int) -> Cause? {
-  some(:sound(shirt)) = @pallets.get(station) else return none
-  if @would_scorch(station) { return :scorched }
-  if @would_skin_over(shirt) { return :skinned_over }
-  if @would_set(station, shirt) { :ink_set } else { none }
-}
-
-spec fn Wheel.would_reheat(self, station: Int, shirt: Shirt) -> Bool {
-  @job.stations.get(station) is some(:work(:dry))
-    and @seconds_stood >= @job.limits.warm
-    and shirt.received.last() is some(:cool)
-}
-
-// Whether `later` has lost all the cooling of the shirt's latest layer, and nothing else.
-spec fn is_uncooled(shirt: Shirt, station: Int, later: Shirt) -> Bool {
-  identical(later, Shirt { ..shirt, received: later.received, setback: later.setback })
-    and later.setback is some(setback)
-    and (setback.visit.lap, setback.visit.station) == (shirt.lap, station)
-    and setback.steps_kept == later.received.size
-    and later.received.is_prefix_of(shirt.received)
-    and later.received.last() is not some(:cool)
-    and every at in later.received.size..shirt.received.size { shirt.received[at] is :cool }
-}
-
-// Whether `now` is what a second of standing makes of the pallet at the station. A shirt is spoiled
-// if it passes the wet or the heat limit. Past the warm limit it's spoiled if its ink sets, or else
-// loses any cooling. Otherwise nothing about it changes but its wet time.
-spec fn Wheel.stands_as(self, station: Int, now: Pallet) -> Bool {
-  some(:sound(shirt)) = @pallets.get(station) else return @pallets.get(station) == now
-  if @would_suffer(station) is not none { return now is :spoiled }
-  if @would_reheat(station, shirt) {
-    return now is :sound(later) and is_uncooled(shirt, station, later)
-  }
-
-  now is :sound(later)
-    and identical(later, Shirt {
-      ..shirt,
-      wet_seconds: later.wet_seconds,
-      wet_layers: later.wet_layers,
-    })
-    and later.wet_layers == shirt.wet_layers.map(seconds => seconds + 1)
-    and later.wet_seconds == shirt.wet_seconds + if shirt.is_wet() { 1 } else { 0 }
-}
-
-// The shirt at a station, as a loss would list it now.
-spec fn Wheel.holds_lost(self, loss: Loss) -> Bool {
-  loss.cycle == @cycle
-    and @pallets.get(loss.station) is some(:sound(shirt))
-    and (loss.shirt, loss.line) == (shirt.number, shirt.line)
-}
-
 // Records that the press has stood still for another second, for a pause, a jam or a wipe.
 pub fn Wheel.stand(edit self) {
   claim every station in 0..@pallets.size { (old self).stands_as(station, @pallets[station]) }
@@ -616,16 +472,6 @@ fn Wheel.undo_cooling(edit self) {
         and shirt.received.last() is some(:cool) {
       shirt.lose_cooling(station)
     }
-  }
-}
-
-spec fn Wheel.reheats_as(self, station: Int, now: Pallet) -> Bool {
-  if @job.stations.get(station) is some(:work(:dry))
-      and @pallets.get(station) is some(:sound(shirt))
-      and shirt.received.last() is some(:cool) {
-    now is :sound(later) and is_uncooled(shirt, station, later)
-  } else {
-    @pallets.get(station) == now
   }
 }
 
@@ -694,10 +540,6 @@ pub fn Wheel.committed(self, line: Size) -> Int {
   @good[line] + in_progress(@pallets, line)
 }
 
-pub spec fn Wheel.differs_only_in_wanted(self, earlier: Wheel) -> Bool {
-  identical(self, Wheel { ..earlier, wanted: @wanted })
-}
-
 // Sets how many of a size are wanted in all. Returns false if that's too few, since the shirts on
 // the wheel are finished whatever is wanted.
 pub fn Wheel.set_wanted(edit self, line: Size, count: Count) -> Bool {
@@ -737,15 +579,6 @@ pub fn Wheel.abandon(edit self) {
   }
 
   for station in 0..@pallets.size { @spoil(station, :abandoned) }
-}
-
-// Whether no sound shirt is still waiting to be worked on or unloaded where it is.
-pub spec fn Wheel.is_work_done(self) -> Bool {
-  every station in 0..@pallets.size {
-    if @pallets[station] is :sound(_) and @action_at(station) is some(action) {
-      action is :work(_) and @acted.has(station)
-    }
-  }
 }
 
 // Moves each pallet on to the next station.
