@@ -2,7 +2,7 @@
 import ./job { Count, Job, Seconds, Step }
 import ./route { Setback, Visit, is_before }
 
-part wheel/laps, wheel/terms
+part wheel/counts, wheel/laps, wheel/shirt, wheel/standing, wheel/terms, wheel/wipes
 
 // What a station is told to do. A line is a position in the job's order, and so stands for a size.
 pub type Action = load(line: Size) | work(Step) | unload
@@ -10,23 +10,6 @@ pub type Action = load(line: Size) | work(Step) | unload
 pub type Cause = fault | no_answer | skinned_over | scorched | ink_set | abandoned
 
 pub data Loss { shirt: Int, line: Size, cycle: Int, station: Size, cause: Cause }
-
-// Shirts are numbered from 1 as they're loaded.
-pub data Shirt {
-  number: Int,
-  line: Size,
-  received: List<Step> = [],  // without any cooling that it has lost
-  wet_seconds: Int = 0,       // how long it has stood still since its oldest wet layer was printed
-  has_counted: Bool = false,  // toward a wipe, by being printed on its wet ink
-
-  // For the proofs: the lap that it's on, and where it last lost its cooling, if it ever has.
-  lap: ProofOnly<Int> = proof_only(1),
-  setback: ProofOnly<Setback?> = proof_only(none),
-
-  // For the proofs: how long each of its layers has stood wet, by a clock of its own.
-  wet_layers: ProofOnly<List<Int>> = proof_only([]),
-  dried_layers: ProofOnly<List<Int>> = proof_only([]),
-}
 
 // A spoiled shirt has been counted as a loss, and is only waiting to be unloaded.
 pub type Pallet = bare | sound(Shirt) | spoiled
@@ -183,14 +166,6 @@ pub type Wheel {
     (@wipes == old @wipes and (old @batch).is_prefix_of(@batch)) or (old self).is_empty()
   }
 
-fn in_progress(pallets: [Pallet], line: Int) -> Int {
-  pallets.count(pallet => pallet is :sound(shirt) and shirt.line == line)
-}
-
-fn yet_to_count(pallets: [Pallet]) -> Int {
-  pallets.count(pallet => pallet is :sound(shirt) and not shirt.has_counted)
-}
-
 pub fn Wheel.new(take job: Job) -> Wheel {
   claim result.job == old job
     and result.loaded == 0
@@ -205,29 +180,6 @@ pub fn Wheel.new(take job: Job) -> Wheel {
   good = List.filled(job.order.size, 0)
   spec plan = route.route(job)
   Wheel { job, pallets, wanted, good, plan: proof_only(plan) }
-}
-
-// Returns the first size that's short. A spoiled shirt makes its size short again, which is how it
-// gets replaced.
-fn Wheel.line_to_load(self) -> Size? {
-  claim if result is some(line) {
-    line < @good.size and @good[line] + in_progress(@pallets, line) < @wanted[line]
-  }
-
-  for line, wanted in @wanted {
-    if @good[line] + in_progress(@pallets, line) < wanted { return line }
-  }
-
-  none
-}
-
-// Whether another shirt has to wait for a wipe. One that's spoiled before it counts gives up its
-// place in the batch.
-fn Wheel.is_batch_full(self) -> Bool {
-  claim result
-    == (@job.wiping is some(wiping) and @batch.size + yet_to_count(@pallets) == wiping.shirts)
-
-  @job.wiping is some(wiping) and @counted + yet_to_count(@pallets) >= wiping.shirts
 }
 
 // Returns what the station should do to the pallet that's in front of it, if anything.
@@ -381,27 +333,6 @@ pub fn Wheel.record(edit self, station: Size, action: Action, fault: Cause?) {
   }
 }
 
-// Only drying ends the wet time, which so goes by the oldest wet layer.
-fn Shirt.receive(edit self, step: Step) {
-  claim @received == old @received + [step] and keeps_layer_clocks(old self, step, self)
-  claim every limit: Int {
-    if (old self).is_within_wet_limit(limit) and not (step is :cool and (old self).is_wet()) {
-      @is_within_wet_limit(limit)
-    }
-  }
-
-  @received.push(step)
-  match step {
-    :print(_) => @wet_layers = proof_only(@wet_layers + [0])
-    :dry => {
-      @wet_seconds = 0
-      @dried_layers = proof_only(@dried_layers + @wet_layers)
-      @wet_layers = proof_only([])
-    }
-    :cool => {}
-  }
-}
-
 // Writes off the shirt at the station, if there's a sound one.
 fn Wheel.spoil(edit self, station: Size, cause: Cause) {
   require station < @pallets.size
@@ -409,153 +340,6 @@ fn Wheel.spoil(edit self, station: Size, cause: Cause) {
   :sound(shirt) = @pallets[station] else return
   @losses.push(Loss { shirt: shirt.number, line: shirt.line, cycle: @cycle, station, cause })
   @pallets[station] = :spoiled
-}
-
-// Records that the press has stood still for another second, for a pause, a jam or a wipe.
-pub fn Wheel.stand(edit self) {
-  claim every station in 0..@pallets.size { (old self).stands_as(station, @pallets[station]) }
-  claim @seconds_stood == old @seconds_stood + 1 and @cycle == old @cycle
-  claim @loaded == old @loaded and @good == old @good and @is_stopping == old @is_stopping
-  claim @acted == old @acted and @wipes == old @wipes and @batch == old @batch
-  claim if (old self).is_work_done() { @is_work_done() }
-  claim if (old self).is_empty() { @is_empty() }
-
-  // Each new loss says where its shirt stood, and which limit it passed.
-  claim every at in old @losses.size..@losses.size {
-    loss = @losses[at]
-    (old self).holds_lost(loss) and (old self).would_suffer(loss.station) == loss.cause
-  }
-
-  // However it got there, no shirt that's past a limit is left sound.
-  claim every station, pallet in @pallets {
-    if pallet is :sound(shirt) {
-      shirt.wet_seconds <= @job.limits.wet
-        and (@job.stations[station] is not :work(:dry) or @seconds_stood <= @job.limits.heat)
-    }
-  }
-
-  if @seconds_stood >= @job.limits.warm { @undo_cooling() }
-  @seconds_stood += 1
-  spec reheated = @pallets
-  for station in 0..@pallets.size {
-    invariant @pallets[station..] == reheated[station..]
-    invariant every done in 0..station { (old self).stands_as(done, @pallets[done]) }
-
-    prove if (old @seconds_stood) >= @job.limits.warm {
-      (old self).reheats_as(station, @pallets[station])
-    } else {
-      @pallets[station] == (old @pallets)[station]
-    }
-
-    if @damage_at(station) is some(cause) { @spoil(station, cause) }
-    if edit @pallets[station] is :sound(shirt) and shirt.received.last() is some(:print(_)) {
-      shirt.wet_seconds += 1
-      shirt.wet_layers = proof_only(shirt.wet_layers.map(seconds => seconds + 1))
-    }
-
-    prove (old self).stands_as(station, @pallets[station])
-  }
-}
-
-// Takes the latest layer's cooling off the record of each shirt that's under a heater. Those stops
-// are then its next steps again.
-fn Wheel.undo_cooling(edit self) {
-  claim identical(self, Wheel { ..old self, pallets: @pallets })
-  claim every station in 0..@pallets.size { (old self).reheats_as(station, @pallets[station]) }
-
-  for station in 0..@pallets.size {
-    invariant @pallets[station..] == (old @pallets)[station..]
-    invariant every done in 0..station { (old self).reheats_as(done, @pallets[done]) }
-
-    if @job.stations[station] is :work(:dry)
-        and edit @pallets[station] is :sound(shirt)
-        and shirt.received.last() is some(:cool) {
-      shirt.lose_cooling(station)
-    }
-  }
-}
-
-fn Shirt.lose_cooling(edit self, station: Size) {
-  claim is_uncooled(old self, station, self)
-
-  while @received.last() is some(:cool) { _ = @received.pop() }
-  @setback = proof_only(Setback { visit: Visit { lap: @lap, station }, steps_kept: @received.size })
-}
-
-// Returns what spoils the shirt in the second that has just gone by, which its wet time doesn't
-// have yet. A heater stays hot while the press stands, whether or not it was fired.
-fn Wheel.damage_at(self, station: Size) -> Cause? {
-  require station < @pallets.size
-
-  :sound(shirt) = @pallets[station] else return none
-  is_heated = @job.stations[station] is :work(:dry)
-  if is_heated and @seconds_stood > @job.limits.heat { return :scorched }
-  if shirt.received.last() is some(:print(_)) and shirt.wet_seconds >= @job.limits.wet {
-    return :skinned_over
-  }
-
-  if is_heated and @seconds_stood > @job.limits.warm and shirt.needs_wet_print(@job) {
-    return :ink_set
-  }
-
-  none
-}
-
-// Whether the shirt's next step is a color that goes on its wet ink.
-fn Shirt.needs_wet_print(self, job: Job) -> Bool {
-  @received.last() is some(:print(_)) and job.recipe.get(@received.size) is some(:print(_))
-}
-
-// Returns how many seconds to wipe the screens for, if that's due before the stations fire.
-pub fn Wheel.wipe_due(self) -> Seconds? {
-  claim if result is some(seconds) {
-    @job.wiping is some(wiping) and (@batch.size, seconds) == (wiping.shirts, wiping.seconds)
-  }
-
-  // It's due just when there's a shirt to load, and an empty wheel would otherwise wait for ever.
-  claim (result is not none)
-    == (@is_empty() and not @is_stopping and not @is_filled() and @action_at(0) is none)
-
-  wiping = try @job.wiping
-  is_due = @counted == wiping.shirts and @is_empty() and not @is_finished()
-  if is_due { wiping.seconds } else { none }
-}
-
-// Records that a wipe has ended.
-pub fn Wheel.wipe(edit self) {
-  proved require @is_empty()
-
-  claim identical(self, Wheel { ..old self, wipes: @wipes, counted: 0, batch: @batch })
-  claim @wipes == old @wipes + 1
-
-  @wipes += 1
-  @counted = 0
-  @batch = proof_only([])
-}
-
-// The size's shirts that are good, or will be unless they're spoiled.
-pub fn Wheel.committed(self, line: Size) -> Int {
-  require line < @good.size
-
-  @good[line] + in_progress(@pallets, line)
-}
-
-// Sets how many of a size are wanted in all. Returns false if that's too few, since the shirts on
-// the wheel are finished whatever is wanted.
-pub fn Wheel.set_wanted(edit self, line: Size, count: Count) -> Bool {
-  require line < @wanted.size
-
-  claim result == (count >= @good[line] + in_progress(@pallets, line))
-  claim every at in 0..@wanted.size {
-    @wanted[at] == if result and at == line { count } else { (old @wanted)[at] }
-  }
-
-  // No shirt is touched, and nor is the batch or a stop.
-  claim @differs_only_in_wanted(old self)
-
-  if count < @committed(line) { return false }
-  @wanted[line] = count
-  true
 }
 
 // Begins a normal stop, which can't be called off.
@@ -612,10 +396,6 @@ pub fn Wheel.turn(edit self) {
   @pallets.insert(0, last)
   @seconds_stood = 0
   @acted = proof_only([])
-}
-
-pub fn Wheel.is_filled(self) -> Bool {
-  every line in 0..@good.size { @good[line] == @wanted[line] }
 }
 
 pub fn Wheel.is_empty(self) -> Bool { @pallets.all(pallet => pallet is :bare) }
