@@ -20,7 +20,7 @@ fn Wheel.line_to_load(self) -> Size? {
   }
 
   for line, wanted in @wanted {
-    if @good[line] + in_progress(@pallets, line) < wanted { return line }
+    if @committed(line) < wanted { return line }
   }
 
   none

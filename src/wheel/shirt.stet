@@ -18,9 +18,11 @@ pub data Shirt {
   dried_layers: ProofOnly<List<Int>> = proof_only([]),
 }
 
+fn Shirt.has_wet_ink(self) -> Bool { @received.last() is some(:print(_)) }
+
 // Whether the shirt's next step is a color that goes on its wet ink.
 fn Shirt.needs_wet_print(self, job: Job) -> Bool {
-  @received.last() is some(:print(_)) and job.recipe.get(@received.size) is some(:print(_))
+  @has_wet_ink() and job.recipe.get(@received.size) is some(:print(_))
 }
 
 // Only drying ends the wet time, which so goes by the oldest wet layer.

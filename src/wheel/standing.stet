@@ -38,7 +38,7 @@ pub fn Wheel.stand(edit self) {
     }
 
     if @damage_at(station) is some(cause) { @spoil(station, cause) }
-    if edit @pallets[station] is :sound(shirt) and shirt.received.last() is some(:print(_)) {
+    if edit @pallets[station] is :sound(shirt) and shirt.has_wet_ink() {
       shirt.wet_seconds += 1
       shirt.wet_layers = proof_only(shirt.wet_layers.map(seconds => seconds + 1))
     }
@@ -73,9 +73,7 @@ fn Wheel.damage_at(self, station: Size) -> Cause? {
   :sound(shirt) = @pallets[station] else return none
   is_heated = @job.stations[station] is :work(:dry)
   if is_heated and @seconds_stood > @job.limits.heat { return :scorched }
-  if shirt.received.last() is some(:print(_)) and shirt.wet_seconds >= @job.limits.wet {
-    return :skinned_over
-  }
+  if shirt.has_wet_ink() and shirt.wet_seconds >= @job.limits.wet { return :skinned_over }
 
   if is_heated and @seconds_stood > @job.limits.warm and shirt.needs_wet_print(@job) {
     return :ink_set
