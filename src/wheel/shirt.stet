@@ -46,6 +46,8 @@ fn Shirt.receive(edit self, step: Step) {
   }
 }
 
+// Takes the latest layer's cooling off the record. Those stops are then the shirt's next steps
+// again.
 fn Shirt.lose_cooling(edit self, station: Size) {
   claim is_uncooled(old self, station, self)
 

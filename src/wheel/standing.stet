@@ -24,60 +24,36 @@ pub fn Wheel.stand(edit self) {
     }
   }
 
-  if @seconds_stood >= @job.limits.warm { @undo_cooling() }
-  @seconds_stood += 1
-  spec reheated = @pallets
-  for station in 0..@pallets.size {
-    invariant @pallets[station..] == reheated[station..]
-    invariant every done in 0..station { (old self).stands_as(done, @pallets[done]) }
-
-    prove if (old @seconds_stood) >= @job.limits.warm {
-      (old self).reheats_as(station, @pallets[station])
-    } else {
-      @pallets[station] == (old @pallets)[station]
-    }
-
-    if @damage_at(station) is some(cause) { @spoil(station, cause) }
-    if edit @pallets[station] is :sound(shirt) and shirt.has_wet_ink() {
-      shirt.wet_seconds += 1
-      shirt.wet_layers = proof_only(shirt.wet_layers.map(seconds => seconds + 1))
-    }
-
-    prove (old self).stands_as(station, @pallets[station])
-  }
-}
-
-// Takes the latest layer's cooling off the record of each shirt that's under a heater. Those stops
-// are then its next steps again.
-fn Wheel.undo_cooling(edit self) {
-  claim identical(self, Wheel { ..old self, pallets: @pallets })
-  claim every station in 0..@pallets.size { (old self).reheats_as(station, @pallets[station]) }
-
   for station in 0..@pallets.size {
     invariant @pallets[station..] == (old @pallets)[station..]
-    invariant every done in 0..station { (old self).reheats_as(done, @pallets[done]) }
+    invariant every done in 0..station { (old self).stands_as(done, @pallets[done]) }
 
-    if @job.stations[station] is :work(:dry)
-        and edit @pallets[station] is :sound(shirt)
-        and shirt.received.last() is some(:cool) {
-      shirt.lose_cooling(station)
-    }
+    @stand_at(station)
   }
+
+  @seconds_stood += 1
 }
 
-// Returns what spoils the shirt in the second that has just gone by, which its wet time doesn't
-// have yet. A heater stays hot while the press stands, whether or not it was fired.
-fn Wheel.damage_at(self, station: Size) -> Cause? {
+// Gives the shirt at the station, if there's a sound one, the second that's going by.
+fn Wheel.stand_at(edit self, station: Size) {
   require station < @pallets.size
 
-  :sound(shirt) = @pallets[station] else return none
-  is_heated = @job.stations[station] is :work(:dry)
-  if is_heated and @seconds_stood > @job.limits.heat { return :scorched }
-  if shirt.has_wet_ink() and shirt.wet_seconds >= @job.limits.wet { return :skinned_over }
+  claim (old self).stands_as(station, @pallets[station])
+  claim identical(self, Wheel { ..old self, pallets: @pallets, losses: @losses })
 
-  if is_heated and @seconds_stood > @job.limits.warm and shirt.needs_wet_print(@job) {
-    return :ink_set
+  :sound(shirt) = edit @pallets[station] else return
+
+  // The shirt's two times, with this second. A heater stays hot whether or not it was fired.
+  heated_seconds = if @job.stations[station] is :work(:dry) { @seconds_stood + 1 } else { 0 }
+  wet_seconds = if shirt.has_wet_ink() { shirt.wet_seconds + 1 } else { 0 }
+
+  if heated_seconds > @job.limits.heat { return @spoil(station, :scorched) }
+  if wet_seconds > @job.limits.wet { return @spoil(station, :skinned_over) }
+  if heated_seconds > @job.limits.warm {
+    if shirt.needs_wet_print(@job) { return @spoil(station, :ink_set) }
+    if shirt.received.last() is some(:cool) { shirt.lose_cooling(station) }
   }
 
-  none
+  shirt.wet_seconds = wet_seconds
+  shirt.wet_layers = proof_only(shirt.wet_layers.map(seconds => seconds + 1))
 }

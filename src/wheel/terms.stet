@@ -105,16 +105,6 @@ spec fn Wheel.would_reheat(self, station: Int, shirt: Shirt) -> Bool {
     and shirt.received.last() is some(:cool)
 }
 
-spec fn Wheel.reheats_as(self, station: Int, now: Pallet) -> Bool {
-  if @job.stations.get(station) is some(:work(:dry))
-      and @pallets.get(station) is some(:sound(shirt))
-      and shirt.received.last() is some(:cool) {
-    now is :sound(later) and is_uncooled(shirt, station, later)
-  } else {
-    @pallets.get(station) == now
-  }
-}
-
 // Whether `later` has lost all the cooling of the shirt's latest layer, and nothing else.
 spec fn is_uncooled(shirt: Shirt, station: Int, later: Shirt) -> Bool {
   identical(later, Shirt { ..shirt, received: later.received, setback: later.setback })
