@@ -148,8 +148,11 @@ fn change_size(edit wheel: Wheel, request: Request) {
     (operator.confirm_size called) == (change.count >= wheel.committed(line))
   }
 
-  if request is :signed { return operator.refuse_size(:signed) }
-  :change(change) = request else return operator.refuse_size(:unreadable)
+  change = match request {
+    :change(asked) => asked
+    :refused(refusal) => return operator.refuse_size(refusal)
+  }
+
   line = wheel.job.line_of(change.size_name)
     else return operator.refuse_size(:no_such_size(change.size_name))
   if wheel.set_wanted(line, change.count) {

@@ -6,30 +6,11 @@ import tasks
 import ./job { Count, Job }
 import ./keyboard { Keyboard }
 import ./panel { Button, Panel }
-import ./size_change
+import ./size_change { Refusal }
 
 // The press runs on after this many lines, so that endless input can't keep it standing.
 const max_waiting_lines = 2000
 const backlog_interval = 10ms  // between looks at whether the controller has taken that many sizes
-
-// Why a size's count can't be changed.
-pub type Refusal =
-  | unreadable
-  | signed
-  | no_such_size(size_name: Text)
-  | too_few(size_name: Text, committed: Int)
-
-pub Refusal is Shown {
-  fn text(self) -> Text {
-    match self {
-      :unreadable => "expected `size NAME COUNT`, with a count from 0 to 1,000,000,000"
-      :signed => "the count is the number wanted in all, so it can't have a sign"
-      :no_such_size(size_name) => "the job has no size {size_name}"
-      :too_few(size_name, committed) =>
-        "{size_name} can't go below the {committed} already good or on the wheel"
-    }
-  }
-}
 
 // Runs until it's canceled.
 pub fn listen(signals: sockets.SignalQueue) {
@@ -154,7 +135,15 @@ pub fn confirm_size(job: Job, line: Size, count: Count) {
 }
 
 pub fn refuse_size(refusal: Refusal) {
-  io.print_error("carousel: size unchanged: {system.unquoted_line("{refusal}")}")
+  reason: Text = match refusal {
+    :unreadable => "expected `size NAME COUNT`, with a count from 0 to 1,000,000,000"
+    :signed => "the count is the number wanted in all, so it can't have a sign"
+    :no_such_size(size_name) => "the job has no size {size_name}"
+    :too_few(size_name, committed) =>
+      "{size_name} can't go below the {committed} already good or on the wheel"
+  }
+
+  io.print_error("carousel: size unchanged: {system.unquoted_line(reason)}")
 }
 
 fn explain_commands() {

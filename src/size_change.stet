@@ -7,16 +7,24 @@ pub data SizeChange { size_name: Text, count: Count }
 // One that's given on the command line, for the start of a cycle.
 pub data Scheduled { cycle: Cycle, change: SizeChange }
 
-pub type Request = change(SizeChange) | signed | unreadable
+// Why a size's count can't be changed.
+pub type Refusal =
+  | unreadable
+  | signed
+  | no_such_size(size_name: Text)
+  | too_few(size_name: Text, committed: Int)
+
+// A `size` that can't be read waits its turn too, so that the answers come in order.
+pub type Request = change(SizeChange) | refused(Refusal)
 
 // Reads the words that were typed after `size`.
 pub fn parse_request(words: [Str]) -> Request {
   if words is [_, typed, ..] and (typed.starts_with("+") or typed.starts_with("-")) {
-    return :signed
+    return :refused(:signed)
   }
 
-  [size_name, count] = words else return :unreadable
-  :change(parse_change(size_name, count) else return :unreadable)
+  [size_name, count] = words else return :refused(:unreadable)
+  :change(parse_change(size_name, count) else return :refused(:unreadable))
 }
 
 fn parse_change(size_name: Str, count: Str) -> SizeChange? {
