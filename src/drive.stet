@@ -8,6 +8,7 @@ import ./press { Press }
 import ./route
 import ./size_change { Request }
 import ./wheel { Action, Cause, Wheel }
+import ./notices
 
 part drive/terms
 
@@ -74,7 +75,7 @@ pub fn drive(edit wheel: Wheel) -> Ending uses Press, Panel, Keyboard, Display, 
 
   // The press is only said to be still once each stroke and turn is known to be over. The display
   // is excepted here and above because it may say so too, when it's told `is_still`.
-  claim before operator.confirm_pause() { is_press_answering() } except [Display]
+  claim before notices.confirm_pause() { is_press_answering() } except [Display]
   claim before Display.show(_, _, is_still) {
     if is_still { is_press_answering() }
   }
@@ -134,9 +135,9 @@ fn change_size(edit wheel: Wheel, request: Request) {
   claim never uses Panel
 
   // It gets one answer, and only what was asked for is confirmed.
-  claim operator.confirm_size.calls.size + operator.refuse_size.calls.size == 1
+  claim notices.confirm_size.calls.size + notices.refuse_size.calls.size == 1
   claim is_as_confirmed((old wheel).wanted, wheel.wanted)
-  claim before operator.confirm_size(job, line, count) {
+  claim before notices.confirm_size(job, line, count) {
     job == (old wheel).job
       and line < job.order.size
       and request is :change(change)
@@ -145,20 +146,20 @@ fn change_size(edit wheel: Wheel, request: Request) {
 
   // A size in the job is only refused a count that would give more than was ordered.
   claim if request is :change(change) and wheel.job.line_of(change.size_name) is some(line) {
-    (operator.confirm_size called) == (change.count >= wheel.committed(line))
+    (notices.confirm_size called) == (change.count >= wheel.committed(line))
   }
 
   change = match request {
     :change(asked) => asked
-    :refused(refusal) => return operator.refuse_size(refusal)
+    :refused(refusal) => return notices.refuse_size(refusal)
   }
 
   line = wheel.job.line_of(change.size_name)
-    else return operator.refuse_size(:no_such_size(change.size_name))
+    else return notices.refuse_size(:no_such_size(change.size_name))
   if wheel.set_wanted(line, change.count) {
-    operator.confirm_size(wheel.job, line, change.count)
+    notices.confirm_size(wheel.job, line, change.count)
   } else {
-    operator.refuse_size(:too_few(change.size_name, wheel.committed(line)))
+    notices.refuse_size(:too_few(change.size_name, wheel.committed(line)))
   }
 }
 
@@ -167,7 +168,7 @@ fn obey_panel(edit wheel: Wheel) {
   claim has_only_waited(old wheel, wheel)
   claim if succeeds { panel_says_go() and is_ready_to_go_on(old wheel, wheel) }
   claim if fails halt { is_reason(halt) }
-  claim before operator.confirm_pause() { is_press_answering() }
+  claim before notices.confirm_pause() { is_press_answering() }
 
   // It only stands for a pause, which the panel times by the seconds that it's told.
   claim Press.stand.calls.size == seconds_paused()
@@ -187,7 +188,7 @@ fn obey_panel(edit wheel: Wheel) {
     if orders.is_halted { fail Halt.by_operator }
     if orders.is_stopped { wheel.stop() }
     if not orders.is_paused { return }
-    operator.confirm_pause()
+    notices.confirm_pause()
     stand(edit wheel)
   }
 }
@@ -223,7 +224,7 @@ fn wipe_screens(edit wheel: Wheel, seconds: Seconds) {
   }
 
   claim if fails halt { is_reason(halt) }
-  claim before operator.confirm_pause() { is_press_answering() }
+  claim before notices.confirm_pause() { is_press_answering() }
   claim before Panel.orders(cycle, _) { cycle == (old wheel).cycle }
 
   for wiped in 0..seconds {
@@ -326,7 +327,7 @@ fn turn_when_clear(edit wheel: Wheel) {
     panel_says_go() and is_panel_fresh() and is_press_answering()
   }
 
-  claim before operator.confirm_pause() { is_press_answering() }
+  claim before notices.confirm_pause() { is_press_answering() }
   claim before Panel.orders(cycle, _) { cycle == (old wheel).cycle and Press.turn.calls.size == 0 }
   claim if succeeds { is_press_answering() and wheel.acted.is_empty() }
   claim is_as_confirmed((old wheel).wanted, wheel.wanted)

@@ -17,6 +17,7 @@ import ./simulator { Simulator, Speed }
 import ./size_change { Scheduled }
 import ./watch { Watch }
 import ./wheel { Wheel }
+import ./notices
 
 // Drives an order through a rotating screen printing press.
 type Command =
@@ -65,7 +66,7 @@ claim never uses Wheel.wipe except [drive.wipe_screens]
 
 // A count is only changed, or said to be, where the two are proved to go together.
 claim never uses Wheel.set_wanted except [drive.change_size]
-claim never uses operator.confirm_size except [drive.change_size]
+claim never uses notices.confirm_size except [drive.change_size]
 
 // Commands are only heard where the controller is proved to obey them before it moves.
 claim never uses operator.hear_waiting except [drive.hear_commands]
@@ -80,7 +81,7 @@ claim never uses operator.push except [
 ]
 
 // The press is only said to be still where the controller is proved to have left it so.
-claim never uses operator.confirm_pause except [drive.obey_panel, Display]
+claim never uses notices.confirm_pause except [drive.obey_panel, Display]
 claim never uses Display except [drive.drive]
 
 const exit_bad_input: u8 = 2

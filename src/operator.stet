@@ -1,12 +1,13 @@
-// Listens to the operator while the press runs, on standard input and by signals.
+// Listens to the operator while the press runs, on standard input and by signals, and passes each
+// command to the panel.
 import io
 import sockets
 import system
 import tasks
-import ./job { Count, Job }
 import ./keyboard { Keyboard }
 import ./panel { Button, Panel }
 import ./size_change { Refusal }
+import ./notices
 
 // The press runs on after this many lines, so that endless input can't keep it standing.
 const max_waiting_lines = 2000
@@ -49,7 +50,7 @@ fn hear_next() -> Bool {
 
   match Keyboard.next() {
     :line(command) => obey(command)
-    :long_line => explain_commands()
+    :long_line => notices.explain_commands()
     :part_of_line => {}
     :nothing => return false
     :end(failure, is_terminal) => end_input(failure, is_terminal)
@@ -65,22 +66,17 @@ fn obey(command: Str) {
   } else if words is ["size", ..] {
     Panel.add_request(size_change.parse_request(words[1..]))
   } else if not command.is_empty() {
-    explain_commands()
+    notices.explain_commands()
   }
 }
 
 fn end_input(failure: system.FsError?, is_terminal: Bool) {
-  if failure is some(reason) {
-    io.print_error("carousel: can't read any more commands: \"standard input\": {reason}")
-  }
-
+  if failure is some(reason) { notices.warn_unreadable_input(reason) }
   if Panel.is_held() {
-    io.print_error("carousel: the input has ended, so nobody can resume")
+    notices.warn_nobody_can_resume()
     push(:halt)
   } else if is_terminal {
-    io.print_error(
-      "carousel: the input has ended, so typed commands aren't heard: Ctrl-C still stops the press"
-    )
+    notices.warn_commands_unheard()
   }
 }
 
@@ -99,7 +95,7 @@ fn listen_to_signals(signals: sockets.SignalQueue) {
 pub fn stop_for_lost_output(error: io.Error) {
   claim before Panel.push(button) { button is :stop }
 
-  io.print_error("carousel: can't show the wheel any more: {error}")
+  notices.warn_lost_output(error)
   push(:stop)
 }
 
@@ -109,44 +105,5 @@ fn push(button: Button) {
   claim before io.print_error(_) { Panel.push(button) called }
 
   Panel.push(button)
-  if button is :resume and Panel.is_pause_due() {
-    io.print_error("carousel: a --pause is holding the press, and will end by itself")
-    return
-  }
-
-  io.print_error("carousel: {button.notice}")
-  if button is :stop and Panel.is_held() {
-    io.print_error("carousel: the pause still holds: type resume to go on")
-  }
-}
-
-// Tells an operator who has typed pause that it's safe to reach in. The press has to be still.
-pub fn confirm_pause() {
-  claim before io.print_error(_) { last Panel.take_new_pause() returned true }
-  claim never uses tasks  // After a wait, that answer could be out of date.
-
-  if Panel.take_new_pause() {
-    io.print_error("carousel: paused: the press is still, type resume to go on")
-  }
-}
-
-pub fn confirm_size(job: Job, line: Size, count: Count) {
-  io.print_error("carousel: size {job.order[line].size_name} is now {count}")
-}
-
-pub fn refuse_size(refusal: Refusal) {
-  reason: Text = match refusal {
-    :unreadable => "expected `size NAME COUNT`, with a count from 0 to 1,000,000,000"
-    :signed => "the count is the number wanted in all, so it can't have a sign"
-    :no_such_size(size_name) => "the job has no size {size_name}"
-    :too_few(size_name, committed) =>
-      "{size_name} can't go below the {committed} already good or on the wheel"
-  }
-
-  io.print_error("carousel: size unchanged: {system.unquoted_line(reason)}")
-}
-
-fn explain_commands() {
-  buttons = Button.all.map(button => button.name).join(", ")
-  io.print_error("carousel: type one of {buttons}, size NAME COUNT")
+  notices.confirm_button(button)
 }

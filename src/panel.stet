@@ -3,12 +3,7 @@
 import ./mishaps { Cycle, Pause }
 import ./size_change { Request, Scheduled }
 
-pub table Button | notice: Str {
-  pause          | "pausing: wait until the press is still"
-  resume         | "resuming"
-  stop           | "stopping: nothing more is loaded, and the shirts on the wheel are finished"
-  halt           | "halting: the shirts on the wheel are lost"
-}
+pub type Button = pause | resume | stop | halt
 
 pub data Orders { is_paused: Bool = false, is_stopped: Bool = false, is_halted: Bool = false }
 

@@ -6,6 +6,7 @@ import ./drive { Display }
 import ./job { Job }
 import ./operator
 import ./wheel { Action, Pallet, Wheel }
+import ./notices
 
 const narrowest_column = 6
 const panel_interval = 100ms  // between looks at the panel, while a row waits for its reader
@@ -14,7 +15,7 @@ pub data Watch { is_on: Bool }
 
 pub Watch is Display {
   fn show(edit self, wheel: Wheel, actions: [Action?], is_still: Bool) -> Display.show {
-    claim before operator.confirm_pause() { is_still }
+    claim before notices.confirm_pause() { is_still }
 
     if not @is_on { return :shown }
     write_row(cycle_text(wheel, actions), is_still) catch e {
@@ -32,7 +33,7 @@ fn write_row(text: Str, is_still: Bool) {
   tasks.cancel_when(
     () => io.write_stdout(text),
     () => {
-      while tasks.sleep(panel_interval) is :woke { operator.confirm_pause() }
+      while tasks.sleep(panel_interval) is :woke { notices.confirm_pause() }
     },
   )
 }

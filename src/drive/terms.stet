@@ -1,6 +1,8 @@
 // The terms in which the controller's claims are written. None of this runs.
 part of drive
 
+import ../notices
+
 // Whether the panel's latest answer lets the press move.
 spec fn panel_says_go() -> Bool {
   last Panel.orders(_, _) returned orders and not orders.is_paused and not orders.is_halted
@@ -11,7 +13,7 @@ spec fn panel_says_go() -> Bool {
 spec fn is_panel_fresh() -> Bool {
   after Press.stand() returned _ { Panel.orders called }
     and after operator.hear_waiting() returned _ { Panel.orders called }
-    and after operator.confirm_pause() returned _ { Panel.orders called }
+    and after notices.confirm_pause() returned _ { Panel.orders called }
 }
 
 // Whether a stroke or a turn may start. A helper that never turns or shows the wheel can't claim
@@ -50,17 +52,17 @@ spec fn should_stop(at_first: Wheel) -> Bool { at_first.is_stopping or was_stop_
 // Whether each size's count is the last that the operator was told, or else what it was at first.
 spec fn is_as_confirmed(at_first: [Count], wanted: [Count]) -> Bool {
   at_first.size == wanted.size and every line in 0..wanted.size {
-    if operator.confirm_size(line: line) never called {
+    if notices.confirm_size(line: line) never called {
       wanted[line] == at_first[line]
     } else {
-      last operator.confirm_size(_, line, count) returned _ and wanted[line] == count
+      last notices.confirm_size(_, line, count) returned _ and wanted[line] == count
     }
   }
 }
 
 // The controller offers to confirm a pause once in each second of it, so that one which is typed
 // meanwhile gets its notice within a second. So those calls count the seconds spent paused.
-spec fn seconds_paused() -> Int { operator.confirm_pause.calls.size }
+spec fn seconds_paused() -> Int { notices.confirm_pause.calls.size }
 
 // What holds after a wait for a pause or a wipe, even one that ends in a halt. It's still the same
 // point in the cycle, and the operator was heard throughout.
