@@ -10,8 +10,11 @@ import ./size_change { Refusal }
 import ./notices
 
 // The press runs on after this many lines, so that endless input can't keep it standing.
-const max_waiting_lines = 2000
-const backlog_interval = 10ms  // between looks at whether the controller has taken that many sizes
+const max_lines_at_a_time = 2000
+
+// Later lines wait while this many typed sizes do, so that endless sizes can't fill the memory.
+const max_unanswered_sizes = 2000
+const backlog_interval = 10ms  // between looks at whether the controller has taken them
 
 // Runs until it's canceled.
 pub fn listen(signals: sockets.SignalQueue) {
@@ -21,8 +24,8 @@ pub fn listen(signals: sockets.SignalQueue) {
 fn listen_to_input() {
   // Input from a file never waits, so the stations are given a turn after each line.
   while tasks.yield_now() {
-    if Panel.request_count() >= max_waiting_lines {
-      _ = tasks.sleep(backlog_interval)  // Endless sizes would fill the memory.
+    if Panel.request_count() >= max_unanswered_sizes {
+      _ = tasks.sleep(backlog_interval)
     } else if not hear_next() {
       keyboard.wait()
     }
@@ -34,7 +37,7 @@ pub fn hear_waiting() {
   claim last Keyboard.next() returned :nothing or Keyboard.next.calls.size == 2000
   claim never uses tasks
 
-  for _ in 0..max_waiting_lines {
+  for _ in 0..max_lines_at_a_time {
     if not hear_next() { return }
   }
 }

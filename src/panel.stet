@@ -1,5 +1,5 @@
-// The operator's buttons. Tasks that listen to the operator push them, and the controller reads
-// them.
+// Holds the operator's commands until the controller reads them: the buttons that have been pushed,
+// the sizes that are waiting to be changed, and what the command line has scheduled.
 import ./mishaps { Cycle, Pause }
 import ./size_change { Request, Scheduled }
 
@@ -8,12 +8,14 @@ pub type Button = pause | resume | stop | halt
 pub data Orders { is_paused: Bool = false, is_stopped: Bool = false, is_halted: Bool = false }
 
 pub type Controls {
-  stop_cycle: Cycle?,               // when stop pushes itself
-  pauses: List<Pause>,              // which begin and end by themselves
-  changes: Deque<Scheduled>,        // those that the controller has yet to take, by cycle
-  typed: Deque<Request> = Deque(),  // likewise, in the order that they came
+  stop_cycle: Cycle?,   // when stop pushes itself
+  pauses: List<Pause>,  // which begin and end by themselves
   pushed: Orders = Orders {},
   is_pause_new: Bool = false,  // whether one has been pushed since take_new_pause was last called
+
+  // The changes of a size's count that the controller has yet to take.
+  scheduled_sizes: Deque<Scheduled>,      // by cycle
+  typed_sizes: Deque<Request> = Deque(),  // in the order that they came
 
   // Where the controller was when it last asked for orders.
   cycle: Int = 1,
@@ -41,12 +43,13 @@ pub shared port Panel = Controls {
 pub fn Controls.new(
   stop_cycle: Cycle? = none,
   take pauses: List<Pause> = [],
-  changes: [Scheduled] = [],
+  sizes: [Scheduled] = [],
 ) -> Controls {
   claim result.stop_cycle == stop_cycle and result.pauses == old pauses
   claim result.pushed == Orders { is_paused: false, is_stopped: false, is_halted: false }
 
-  Controls { stop_cycle, pauses, changes: Deque.of(changes.sorted_by(change => change.cycle)) }
+  scheduled_sizes = Deque.of(sizes.sorted_by(scheduled => scheduled.cycle))
+  Controls { stop_cycle, pauses, scheduled_sizes }
 }
 
 fn Controls.push(edit self, button: Button) {
@@ -86,18 +89,18 @@ fn Controls.is_pause_due(self) -> Bool {
 fn Controls.add_request(edit self, take request: Request) {
   claim @pushed == old @pushed and @is_pause_new == old @is_pause_new
 
-  if not @pushed.is_halted { @typed.push_back(request) }
+  if not @pushed.is_halted { @typed_sizes.push_back(request) }
 }
 
-fn Controls.request_count(self) -> Size { @typed.size }
+fn Controls.request_count(self) -> Size { @typed_sizes.size }
 
 // Returns the next change that's due. Those that were typed came before this cycle's own.
 fn Controls.take_request(edit self, cycle: Int) -> Request? {
   claim @pushed == old @pushed and @is_pause_new == old @is_pause_new
 
-  if @typed.pop_front() is some(request) { return request }
-  if @pushed.is_halted or (try @changes.first()).cycle > cycle { return none }
-  :change((try @changes.pop_front()).change)
+  if @typed_sizes.pop_front() is some(request) { return request }
+  if @pushed.is_halted or (try @scheduled_sizes.first()).cycle > cycle { return none }
+  :change((try @scheduled_sizes.pop_front()).change)
 }
 
 fn Controls.orders(edit self, cycle: Int, seconds_stood: Int) -> Orders {
