@@ -3,6 +3,8 @@
 import ./mishaps { Cycle, Pause }
 import ./size_change { Request, Scheduled }
 
+part panel/proofs
+
 pub type Button = pause | resume | stop | halt
 
 pub data Orders { is_paused: Bool = false, is_stopped: Bool = false, is_halted: Bool = false }
@@ -119,41 +121,4 @@ fn Controls.orders(edit self, cycle: Int, seconds_stood: Int) -> Orders {
     is_stopped: @pushed.is_stopped or is_stop_due,
     is_halted: @pushed.is_halted,
   }
-}
-
-// Once a button is pushed, every answer obeys it, whatever is pushed next and whenever the
-// controller asks. Only a pause can be lifted, and only by resume.
-pub fn is_button_kept(
-  take controls: Controls,
-  button: Button,
-  later: [Button],
-  cycle: Int,
-  seconds_stood: Int,
-) -> Bool {
-  claim result
-
-  controls.push(button)
-  for next in later { controls.push(next) }
-  orders = controls.orders(cycle, seconds_stood)
-  match button {
-    :stop => orders.is_stopped
-    :halt => orders.is_halted
-    :pause => orders.is_paused or later.has(:resume)
-    :resume => true
-  }
-}
-
-// Once the operator has been told that the press is still, every answer says pause until resume is
-// pushed.
-pub fn is_stillness_kept(
-  take controls: Controls,
-  later: [Button],
-  cycle: Int,
-  seconds_stood: Int,
-) -> Bool {
-  claim result
-
-  if not controls.take_new_pause() { return true }
-  for next in later { controls.push(next) }
-  controls.orders(cycle, seconds_stood).is_paused or later.has(:resume)
 }
