@@ -6,11 +6,11 @@ import ./fake_press { Damage, FakePress, Floor, Garment, Machine, Trouble }
 import ./job { Ink, Job, Limits, OrderLine, Station, Step, Wiping }
 import ./job_file
 import ./keyboard { Typed }
-import ./mishaps { Pause }
 import ./panel { Controls }
 import ./route
 import ./sample_jobs { ShirtSize, one_lap_job }
-import ./size_change { Scheduled, SizeChange }
+import ./schedule { Pause, Scheduled }
+import ./size_change { SizeChange }
 import ./watch { Watch }
 
 with Panel = Controls.new(), Keyboard = Silent {}, Display = Watch { is_on: false }

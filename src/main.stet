@@ -8,16 +8,16 @@ import ./drive { Display, Ending }
 import ./job { Job }
 import ./job_file
 import ./keyboard { Input, Keyboard }
-import ./mishaps { Cycle, Fault, Jam, Mishaps, Pause, Percent }
+import ./mishaps { Fault, Jam, Mishaps, Percent }
+import ./notices
 import ./operator
 import ./panel { Controls, Panel }
 import ./press { Press }
 import ./report
+import ./schedule { Cycle, Pause, Scheduled }
 import ./simulator { Simulator, Speed }
-import ./size_change { Scheduled }
 import ./watch { Watch }
 import ./wheel { Wheel }
-import ./notices
 
 // Drives an order through a rotating screen printing press.
 type Command =

@@ -1,14 +1,13 @@
 // What goes wrong in a simulated run, as given on the command line.
 import random
 import ./job { Seconds }
+import ./schedule { Cycle, parse_cycle, parse_seconds }
 
-pub type Cycle = Int where 1 <= it
 pub type Percent = Int where 0 <= it <= 99  // At 100, no order could ever be filled.
 
 // A station is written from 1, and kept from 0.
 pub data Fault { cycle: Cycle, station: Size }
 pub data Jam { cycle: Cycle, station: Size, seconds: Seconds }
-pub data Pause { cycle: Cycle, seconds: Seconds }
 
 pub data Mishaps {
   faults: List<Fault> = [],
@@ -34,9 +33,7 @@ pub fn Mishaps.is_jammed(self, cycle: Int, station: Size, seconds_stood: Int) ->
   @jams.any(jam => jam.cycle == cycle and jam.station == station and seconds_stood < jam.seconds)
 }
 
-fn parse_cycle(text: Str) -> Cycle? { Cycle.of(try text.to_int()) }
 fn parse_station(text: Str) -> Size? { Size.of(try (try text.to_int()).checked_sub(1)) }
-fn parse_seconds(text: Str) -> Seconds? { Seconds.of(try text.to_int()) }
 
 pub Fault is Shown {
   fn text(self) -> Text { "{@cycle}:{@station + 1}" }
@@ -65,18 +62,5 @@ pub Jam is FromText {
       station: try parse_station(station),
       seconds: try parse_seconds(seconds),
     }
-  }
-}
-
-pub Pause is Shown {
-  fn text(self) -> Text { "{@cycle}:{@seconds}" }
-}
-
-pub Pause is FromText {
-  misfit = "has to be CYCLE:SECONDS, with the cycle from 1"
-
-  fn read(text: Str) -> Pause? {
-    [cycle, seconds] = text.split(':').list() else return none
-    Pause { cycle: try parse_cycle(cycle), seconds: try parse_seconds(seconds) }
   }
 }

@@ -1,13 +1,11 @@
-test "a mishap reads back as it's written" (fault: Fault, jam: Jam, pause: Pause) {
+test "a mishap reads back as it's written" (fault: Fault, jam: Jam) {
   expect Fault.read("{fault}") == fault and Jam.read("{jam}") == jam
-  expect Pause.read("{pause}") == pause
 }
 
 test "cycles and stations count from 1" {
   expect Fault.read("1:1") == Fault { cycle: 1, station: 0 }
   expect Fault.read(each("", "1", "0:1", "1:0", "1:1:1", "1:x", "1:-9223372036854775808")) is none
   expect Jam.read(each("1:1", "1:1:-1", "1:1:5s")) is none
-  expect Pause.read(each("1", "0:5", "1:-1")) is none
 }
 
 fn random_faults(fault_percent: Percent, seed: Int) -> List<Bool> {

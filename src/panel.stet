@@ -1,7 +1,7 @@
 // Holds the operator's commands until the controller reads them: the buttons that have been pushed,
 // the sizes that are waiting to be changed, and what the command line has scheduled.
-import ./mishaps { Cycle, Pause }
-import ./size_change { Request, Scheduled }
+import ./schedule { Cycle, Pause, Scheduled }
+import ./size_change { Request }
 
 part panel/proofs
 
