@@ -2,13 +2,13 @@
 import tasks
 import ./job { Count, Seconds }
 import ./keyboard { Keyboard }
+import ./notices
 import ./operator
 import ./panel { Panel }
 import ./press { Press }
 import ./route
 import ./size_change { Request }
 import ./wheel { Action, Cause, Wheel }
-import ./notices
 
 part drive/terms
 

@@ -5,9 +5,9 @@ import sockets
 import system
 import tasks
 import ./keyboard { Keyboard }
-import ./panel { Button, Panel }
-import ./size_change { Refusal }
 import ./notices
+import ./panel { Button, Panel }
+import ./size_change
 
 // The press runs on after this many lines, so that endless input can't keep it standing.
 const max_lines_at_a_time = 2000

@@ -4,9 +4,9 @@ import tasks
 import unicode
 import ./drive { Display }
 import ./job { Job }
+import ./notices
 import ./operator
 import ./wheel { Action, Pallet, Wheel }
-import ./notices
 
 const narrowest_column = 6
 const panel_interval = 100ms  // between looks at the panel, while a row waits for its reader

@@ -1,6 +1,5 @@
 // Nothing calls these functions, which are here to be proved. A claim can't push a button, so each
-// pushes any series of them, and claims that its rule then holds. They're `pub` so that the prover
-// takes them up.
+// pushes any series of them, and claims that its rule then holds.
 part of panel
 
 // Once a button is pushed, every answer obeys it, whatever is pushed next and whenever the
