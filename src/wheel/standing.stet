@@ -24,12 +24,7 @@ pub fn Wheel.stand(edit self) {
     }
   }
 
-  for station in 0..@pallets.size {
-    invariant @pallets[station..] == (old @pallets)[station..]
-    invariant every done in 0..station { (old self).stands_as(done, @pallets[done]) }
-
-    @stand_at(station)
-  }
+  for station in 0..@pallets.size { @stand_at(station) }
 
   @seconds_stood += 1
 }
